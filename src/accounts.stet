@@ -1,10 +1,13 @@
 // Signing up and logging in. A new account can do nothing until it's given a role.
+import error
+import json { Json }
 import server/http { Anyone, NoLimit, Request, Response, SignedIn }
 import server/members
 import server/verbs { Verbs }
 import ./state { database }
 
 pub fn add_routes(edit router: http.Router<Text>) {
+  router.read("GET /me", show_caller)
   router.write("POST /logout", log_out)
 
   // These hash a password, so they get a longer time limit.
@@ -25,4 +28,11 @@ fn log_in(_: Anyone<NoLimit>, request: Request) -> Response {
 
 fn log_out(caller: SignedIn<Text>, request: Request) -> Response {
   members.log_out(request, caller, database)
+}
+
+pub data Person is Json { id: Text, name: Text }
+
+fn show_caller(caller: SignedIn<Text>) -> Person {
+  member = error.found(database.members().get(caller.id))
+  Person { id: member.id, name: member.name }
 }

@@ -10,12 +10,14 @@ import server/http
 import server/members
 import server/saved_state
 import ./accounts
+import ./engineers
 import ./modules
-import ./state { database, engineer_role }
+import ./state { database, engineer_role, owner_role }
 
 fn add_routes(edit router: http.Router<Text>) {
   accounts.add_routes(edit router)
   modules.add_routes(edit router)
+  engineers.add_routes(edit router)
   router.health("/healthz", () => true)
 }
 
@@ -32,7 +34,7 @@ pub fn main() {
   // Check the settings first, since opening the data may upgrade it, and that can't be undone.
   http_config.validate(host)
   with saved_state.Store = database.open() {
-    members.add_admin_from_env("OWNER_NAME", "OWNER_PASSWORD", database, role: engineer_role)
+    members.add_admin_from_env("OWNER_NAME", "OWNER_PASSWORD", database, role: owner_role)
     cores.each(config.core_count(port), _ => {
       http.serve(
         host,

@@ -13,3 +13,5 @@ fn send_password(path: Str, name: Str) -> Reply {
 pub fn sign_up(name: Str) -> TestClient { as_user(name).with_login(send_password("/join", name)) }
 
 pub fn log_in(name: Str) -> TestClient { as_user(name).with_login(send_password("/login", name)) }
+
+pub fn id_of(person: TestClient) -> Text { person.get("/me").text_at("id") }

@@ -3,8 +3,9 @@ import server/saved_state { Tx }
 import server/store
 import ./names { Name }
 
-// The role of the vendor's staff. Everyone else has role 0.
+// The roles of the vendor's staff. The owner is an engineer too, and everyone else has role 0.
 pub const engineer_role = 1
+pub const owner_role = 2
 
 // A part of the application, which a client may or may not use.
 pub data Module { title: Text }

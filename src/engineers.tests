@@ -1,0 +1,19 @@
+import server/scenarios
+import ./scenes { id_of, log_in, sign_up, with_server }
+
+test "the owner appoints and dismisses engineers, and nobody else does" with scenarios {
+  with_server(() => {
+    (owner, eve, ann) = (log_in("owner"), sign_up("eve"), sign_up("ann"))
+    expect eve.put("/engineers/{id_of(eve)}", "").status() == 403
+    expect owner.put("/engineers/{id_of(eve)}", "").status() == 204
+    expect eve.get("/engineers").text_at("engineers.1.name") == "eve"
+    expect eve.post("/modules", `{"name":"stock","title":"Stock"}`).status() == 201
+
+    expect eve.put("/engineers/{id_of(ann)}", "").status() == 403
+    expect owner.put("/engineers/nobody", "").status() == 404
+    expect owner.delete("/engineers/{id_of(owner)}").status() == 403
+
+    expect owner.delete("/engineers/{id_of(eve)}").status() == 204
+    expect eve.post("/modules", `{"name":"ledger","title":"Ledger"}`).status() == 403
+  })
+}
