@@ -12,12 +12,14 @@ import server/saved_state
 import ./accounts
 import ./engineers
 import ./modules
+import ./releases
 import ./state { database, engineer_role, owner_role }
 
 fn add_routes(edit router: http.Router<Text>) {
   accounts.add_routes(edit router)
   modules.add_routes(edit router)
   engineers.add_routes(edit router)
+  releases.add_routes(edit router)
   router.health("/healthz", () => true)
 }
 

@@ -1,4 +1,5 @@
 // Helpers for the tests that run the real server on a simulated network, disk and clock.
+import json
 import server/scenarios { Reply, TestClient, anonymous, as_user }
 import ./main
 
@@ -15,3 +16,9 @@ pub fn sign_up(name: Str) -> TestClient { as_user(name).with_login(send_password
 pub fn log_in(name: Str) -> TestClient { as_user(name).with_login(send_password("/login", name)) }
 
 pub fn id_of(person: TestClient) -> Text { person.get("/me").text_at("id") }
+
+// Returns the reply's status.
+pub fn add_release(engineer: TestClient, name: Str, branch: Str, follows: Str) -> Int {
+  release = json.object().put("name", name).put("branch", branch).put("follows", follows)
+  engineer.post("/releases", release.finish()).status()
+}

@@ -17,11 +17,27 @@ fn by_member(user_id: Str, make_edit: fn(edit State)) -> Text { broken_rule(user
 fn example() -> State {
   var state = State {}
   state.modules.put("payroll", Module { title: "Payroll" })
+  state.releases.put("1.0", Release { branch: "1.x", follows: none, depth: 0 })
+  state.releases.put("1.1", following("1.0", depth: 1))
   state
+}
+
+fn following(parent: Name, depth: Int) -> Release {
+  Release { branch: "1.x", follows: parent, depth }
 }
 
 test "only engineers change the catalog" {
   rule = "only engineers change the catalog"
   expect by_engineer(state => state.modules.put("stock", Module { title: "Stock" })) == ""
   expect by_member("ann", state => state.modules.put("stock", Module { title: "Stock" })) == rule
+  expect by_member("ann", state => state.releases.remove("1.1")) == rule
+}
+
+test "releases stay a tree" {
+  rule = "a release is added below the one that it follows, and never moves"
+  expect by_engineer(state => state.releases.put("1.2", following("1.1", depth: 2))) == ""
+  expect by_engineer(state => state.releases.put("1.2", following("1.1", depth: 3))) == rule
+  expect by_engineer(state => state.releases.put("1.2", following("0.9", depth: 2))) == rule
+  expect by_engineer(state => state.releases.put("1.0", following("1.1", depth: 2))) == rule
+  expect by_engineer(state => state.releases.remove("1.0")) == "That release is in use."
 }
