@@ -10,6 +10,7 @@ import server/http
 import server/members
 import server/saved_state
 import ./accounts
+import ./changes
 import ./engineers
 import ./modules
 import ./releases
@@ -20,6 +21,7 @@ fn add_routes(edit router: http.Router<Text>) {
   modules.add_routes(edit router)
   engineers.add_routes(edit router)
   releases.add_routes(edit router)
+  changes.add_routes(edit router)
   router.health("/healthz", () => true)
 }
 
@@ -31,7 +33,7 @@ pub fn main() {
   system.private_file_modes()  // so that this machine's other users can't read what it saves
   host = settings.host("HOST") else "127.0.0.1"
   port = settings.port("PORT") else 8080
-  http_config = http.Config { max_body: 65_536, staff_role: engineer_role }
+  http_config = http.Config { max_body: 1 << 20, staff_role: engineer_role }
 
   // Check the settings first, since opening the data may upgrade it, and that can't be undone.
   http_config.validate(host)

@@ -5,7 +5,7 @@ import json { Json }
 import server/http { Created, Reply, Request, Response, Staff }
 import server/verbs { Verbs }
 import ./names { Name, Title }
-import ./state { database, Module }
+import ./state { database, Module, State }
 
 pub fn add_routes(edit router: http.Router<Text>) { router.write("POST /modules", create) }
 
@@ -17,4 +17,10 @@ fn create(engineer: Staff<Text>, request: Request, new: NamedModule) -> Response
     state.modules.insert(new.name, Module { title: new.title })
     Created(new).respond()
   })
+}
+
+pub fn require_known(state: State, names: [Name]) {
+  for name in names {
+    _ = error.check_field("modules", state.modules.get(name), "has a module that isn't known")
+  }
 }

@@ -22,3 +22,32 @@ pub fn add_release(engineer: TestClient, name: Str, branch: Str, follows: Str) -
   release = json.object().put("name", name).put("branch", branch).put("follows", follows)
   engineer.post("/releases", release.finish()).status()
 }
+
+// Registers the modules payroll and stock, and these releases. Returns the owner, as an engineer.
+//
+//     1.0 - 1.1 - 1.2
+//        \
+//         2.0 - 2.1 - 2.2
+pub fn set_up_catalog() -> TestClient {
+  owner = log_in("owner")
+  expect owner.post("/modules", `{"name":"payroll","title":"Payroll"}`).status() == 201
+  expect owner.post("/modules", `{"name":"stock","title":"Stock"}`).status() == 201
+  expect owner.post("/releases", `{"name":"1.0","branch":"1.x"}`).status() == 201
+  expect add_release(owner, "1.1", "1.x", follows: "1.0") == 201
+  expect add_release(owner, "1.2", "1.x", follows: "1.1") == 201
+  expect add_release(owner, "2.0", "2.x", follows: "1.0") == 201
+  expect add_release(owner, "2.1", "2.x", follows: "2.0") == 201
+  expect add_release(owner, "2.2", "2.x", follows: "2.1") == 201
+  owner
+}
+
+// Posts a fix, and returns its id.
+pub fn post_change(
+  engineer: TestClient,
+  title: Str,
+  modules: List<Text> = ["payroll"],
+  action: Text? = none,
+) -> Text {
+  post = json.object().put("title", title).put("kind", "fix").put("modules", modules)
+  engineer.post("/changes", post.put("action", action).finish()).text_at("id")
+}

@@ -2,6 +2,7 @@
 import server/saved_state { Tx }
 import server/store
 import ./names { Name }
+import ./posts { Change }
 
 // The roles of the vendor's staff. The owner is an engineer too, and everyone else has role 0.
 pub const engineer_role = 1
@@ -26,6 +27,7 @@ pub type State {
   pub modules: store.Table<Name, Module> = store.Table.new(max_rows: 1_000),
   pub releases: store.Table<Name, Release, store.InMemory, ReleaseIndexes> =
     store.Table.new(max_rows: 10_000),
+  pub changes: store.Table<Text, Change> = store.Table.new(max_rows: 50_000),
 }
 
 pub State is store.Tables
@@ -37,11 +39,12 @@ pub State is saved_state.Stored {
 
   fn rules(before: State, after: State, edit tx: Tx) {
     // A new table won't compile until it's listed here.
-    State { modules, releases } = after
+    State { modules, releases, changes } = after
 
     is_engineer = tx.role >= engineer_role
     by_engineer = modules.all_changes(before.modules, (_, _, _) => is_engineer)
       and releases.all_changes(before.releases, (_, _, _) => is_engineer)
+      and changes.all_changes(before.changes, (_, _, _) => is_engineer)
     tx.guard_rule("only engineers change the catalog", by_engineer)
 
     release_rules(before, after, edit tx)

@@ -1,5 +1,6 @@
 // These tests break each rule in `State.rules` on purpose. The routes never do, so nothing else
 // would notice if a rule were weakened or removed.
+import ./posts { Post }
 
 // Returns the rule that the edit breaks, or "" if it breaks none.
 fn broken_rule(user_id: Str, role: Int, make_edit: fn(edit State)) -> Text {
@@ -19,6 +20,8 @@ fn example() -> State {
   state.modules.put("payroll", Module { title: "Payroll" })
   state.releases.put("1.0", Release { branch: "1.x", follows: none, depth: 0 })
   state.releases.put("1.1", following("1.0", depth: 1))
+  post = Post { title: "Rounding", kind: :fix, modules: ["payroll"] }
+  state.changes.put("rounding", Change { post, history: [] })
   state
 }
 
@@ -31,6 +34,7 @@ test "only engineers change the catalog" {
   expect by_engineer(state => state.modules.put("stock", Module { title: "Stock" })) == ""
   expect by_member("ann", state => state.modules.put("stock", Module { title: "Stock" })) == rule
   expect by_member("ann", state => state.releases.remove("1.1")) == rule
+  expect by_member("ann", state => state.changes.remove("rounding")) == rule
 }
 
 test "releases stay a tree" {
