@@ -4,7 +4,7 @@
 1. **When does a reversed change "leave" a required action?** The spec doesn't say who decides.
    Here the engineer who records the reversal does, by writing the action that it leaves. The
    change's own action is only asked of clients who gain the change. So that nothing is dropped by
-   oversight, a reversal of a change that has an action has to give an action or an explicit null.
+   oversight, every reversal has to give an action or an explicit null.
 2. **How identical is "identical"?** Here it's everything that the entry shows, including the release
    that brings the change. So moving the target from a branch that has a copy to one that has the
    original asks for a new acknowledgment, and so does an engineer's edit, even of a typo.

@@ -1,25 +1,28 @@
-// Engineers post changes, and correct what they wrote.
+// Engineers post changes, and record where each was shipped, copied or reversed.
 import error
 import format { Flat }
 import json { Json }
 import server/http { Created, Patch, Reply, Request, Response, Staff }
 import server/verbs { Verbs }
-import ./history { Record }
+import ./history { Event, Record }
 import ./modules
+import ./names { Instructions, Name }
 import ./paging { Page, Wanted }
-import ./posts { Change, Post }
-import ./state { database }
+import ./posts { Change, max_records, Post }
+import ./state { database, State }
 
 pub fn add_routes(edit router: http.Router<Text>) {
   router.read("GET /changes", list)
   router.read("GET /changes/:id", show)
   router.write("POST /changes", create)
   router.write("PATCH /changes/:id", correct)
+  router.write("PUT /changes/:id/history/:release", put_record)
+  router.write("DELETE /changes/:id/history/:release", delete_record)
 }
 
-pub data ChangeView is Json { id: Text, post: Flat<Post>, history: List<Record> }
+data ChangeView is Json { id: Text, post: Flat<Post>, history: List<Record> }
 
-pub fn view(id: Str, change: Change) -> ChangeView {
+fn view(id: Str, change: Change) -> ChangeView {
   ChangeView { id, post: Flat { value: change.post }, history: change.history }
 }
 
@@ -33,10 +36,20 @@ fn show(_: Staff<Text>, id: Str) -> ChangeView {
   view(id, error.found(database.state().changes.get(id)))
 }
 
-fn create(engineer: Staff<Text>, request: Request, post: Post) -> Response {
+// `action` tells a null from a field that was left out.
+data Happening is Json { event: Event, action: Instructions?? }
+data NewRecord is Json { release: Name, happening: Flat<Happening> }
+data NewChange is Json { post: Flat<Post>, history: List<NewRecord> = [] }
+
+fn create(engineer: Staff<Text>, request: Request, new: NewChange) -> Response {
   database.write(request, engineer, (state, tx) => {
-    modules.require_known(state, post.modules)
-    (id, change) = (tx.new_id(), Change { post, history: [] })
+    modules.require_known(state, new.post.value.modules)
+    var change = Change { post: new.post.value, history: [] }
+    for record in new.history {
+      add_record(state, edit change, record.release, record.happening.value)
+    }
+
+    id = tx.new_id()
     state.changes.insert(id, change)
     Created(view(id, change)).respond()
   })
@@ -50,4 +63,53 @@ fn correct(engineer: Staff<Text>, request: Request, id: Str, patch: Patch<Post>)
     state.changes.put(id, change)
     http.json_of(200, view(id, change))
   })
+}
+
+// Replaces whatever was recorded for this change in this release.
+fn put_record(
+  engineer: Staff<Text>,
+  request: Request,
+  id: Str,
+  release: Name,
+  happening: Happening,
+) -> Response {
+  database.write(request, engineer, (state, _) => {
+    var change = error.found(state.changes.get(id))
+    change.history.retain(record => record.release != release)
+    add_record(state, edit change, release, happening)
+    state.changes.put(id, change)
+    http.json_of(200, view(id, change))
+  })
+}
+
+fn delete_record(engineer: Staff<Text>, request: Request, id: Str, release: Name) -> Response {
+  database.write(request, engineer, (state, _) => {
+    var change = error.found(state.changes.get(id))
+    change.history.remove(
+      error.found(change.history.find_where(record => record.release == release))
+    )
+    state.changes.put(id, change)
+    http.json_of(200, view(id, change))
+  })
+}
+
+fn add_record(state: State, edit change: Change, release: Name, happening: Happening) {
+  _ = error.check_field("release", state.releases.get(release), "isn't a known release")
+  is_first = change.history.all(record => record.release != release)
+  error.check(is_first, "a change has one record for each release")
+  if change.history.size >= max_records {
+    fail error.conflict("a change has at most {max_records} records", code: "too_many")
+  }
+
+  change.history.push(Record { release, event: happening.event, action: happening.left_action() })
+}
+
+// A reversal has to say what it leaves, so that an action isn't dropped by oversight.
+fn Happening.left_action(self) -> Instructions? {
+  if @event is :reversed {
+    return error.check_field("action", @action, "is needed, or null if the reversal leaves none")
+  }
+
+  error.check(@action is not some(some(_)), "only a reversal has an action of its own")
+  none
 }

@@ -19,4 +19,6 @@ pub data Post {
 
 pub Post is Json { writes_null = true }
 
+pub const max_records = 100
+
 pub data Change { post: Post, history: List<Record> }

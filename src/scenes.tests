@@ -51,3 +51,14 @@ pub fn post_change(
   post = json.object().put("title", title).put("kind", "fix").put("modules", modules)
   engineer.post("/changes", post.put("action", action).finish()).text_at("id")
 }
+
+pub const shipped = `{"event":"shipped"}`
+pub const copied = `{"event":"copied"}`
+
+pub fn reversed(action: Text? = none) -> Text {
+  json.object().put("event", "reversed").put("action", action).finish()
+}
+
+pub fn record(engineer: TestClient, change: Str, release: Str, happening: Str) {
+  expect engineer.put("/changes/{change}/history/{release}", happening).status() == 200
+}

@@ -1,6 +1,7 @@
 // The stored data, and the rules that every change to it has to follow.
 import server/saved_state { Tx }
 import server/store
+import ./history { Lineage, Record }
 import ./names { Name }
 import ./posts { Change }
 
@@ -23,16 +24,34 @@ pub ReleaseIndexes is store.Indexes<Name, Release> {
   }
 }
 
+pub data ChangeIndexes { release: store.Index<Text> }
+
+pub ChangeIndexes is store.Indexes<Text, Change> {
+  fn add_keys(edit self, _id: Text, change: Change) {
+    for record in change.history { @release.add(record.release) }
+  }
+}
+
 pub type State {
   pub modules: store.Table<Name, Module> = store.Table.new(max_rows: 1_000),
   pub releases: store.Table<Name, Release, store.InMemory, ReleaseIndexes> =
     store.Table.new(max_rows: 10_000),
-  pub changes: store.Table<Text, Change> = store.Table.new(max_rows: 50_000),
+  pub changes: store.Table<Text, Change, store.InMemory, ChangeIndexes> =
+    store.Table.new(max_rows: 50_000),
 }
 
 pub State is store.Tables
 
 pub const database = saved_state.Database<State>.new()
+
+pub fn State.lineage(self, release: Str) -> Lineage {
+  var depths = Map<Text, Int>(), name: Text = release
+  loop {
+    row = @releases.get(name) else panic("a release that's in use was removed")
+    depths[name] = row.depth
+    name = row.follows else return Lineage { depths }
+  }
+}
 
 pub State is saved_state.Stored {
   keeps_members = true
@@ -48,6 +67,7 @@ pub State is saved_state.Stored {
     tx.guard_rule("only engineers change the catalog", by_engineer)
 
     release_rules(before, after, edit tx)
+    history_rules(before, after, edit tx)
   }
 }
 
@@ -71,4 +91,41 @@ fn State.is_in_place(self, release: Release) -> Bool {
   @releases.get(follows) is some(parent) and release.depth == parent.depth + 1
 }
 
-fn State.uses_release(self, name: Str) -> Bool { @releases.count_by(it => it.follows, name) > 0 }
+fn State.uses_release(self, name: Str) -> Bool {
+  @releases.count_by(it => it.follows, name) > 0 or @changes.count_by(it => it.release, name) > 0
+}
+
+fn history_rules(before: State, after: State, edit tx: Tx) {
+  is_placed = after.changes.all_new_values(
+    before.changes,
+    change => change.history,
+    history => {
+      history.all(record => {
+        after.releases.has(record.release)
+          and history.count(other => other.release == record.release) == 1
+      })
+    },
+  )
+  tx.guard_rule("each of a change's records is for a different, known release", is_placed)
+
+  // Such a record is in the wrong place, or the record of the change's arrival is missing.
+  has_cause = after.changes.all_new_values(
+    before.changes,
+    change => change.history,
+    history => {
+      history.all(
+        record => record.event is not :reversed or after.had_change_before(record, history)
+      )
+    },
+  )
+  tx.guard_rule(
+    "a reversal reverses something",
+    has_cause,
+    message: "A change can only be reversed in a release that follows one which has it.",
+  )
+}
+
+fn State.had_change_before(self, record: Record, history: [Record]) -> Bool {
+  parent = @releases.get(record.release)?.follows else return false
+  @lineage(parent).arrival(history) is not none
+}

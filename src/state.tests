@@ -45,3 +45,16 @@ test "releases stay a tree" {
   expect by_engineer(state => state.releases.put("1.0", following("1.1", depth: 2))) == rule
   expect by_engineer(state => state.releases.remove("1.0")) == "That release is in use."
 }
+
+fn record_history(history: List<Record>) -> Text {
+  by_engineer(state => _ = state.changes.update("rounding", change => change.history = history))
+}
+
+test "a change's history makes sense" {
+  rule = "each of a change's records is for a different, known release"
+  shipped = Record { release: "1.0", event: :shipped }
+  expect record_history([shipped, Record { release: "1.1", event: :reversed }]) == ""
+  expect record_history([shipped, shipped]) == rule
+  expect record_history([Record { release: "9.0", event: :shipped }]) == rule
+  expect record_history([Record { release: "1.0", event: :reversed }]).contains("only be reversed")
+}
