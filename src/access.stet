@@ -1,9 +1,52 @@
 // Who may do what. A route that takes `Staff` is for engineers, and every other test of the caller
-// is here.
+// is here. Engineers may look at any client, but only a client's administrators act for it.
 import error
-import server/http { Staff }
-import ./state { owner_role }
+import server/http { SignedIn, Staff }
+import server/private_rows { Private, Reader }
+import server/saved_state { Tx }
+import ./state { Client, engineer_role, owner_role, State }
 
 pub fn require_owner(caller: Staff<Text>) {
   if caller.role < owner_role { fail error.forbidden("only the owner may do that") }
 }
+
+// The right to see one client's rows.
+pub check Viewer { reader: Reader }
+
+// Someone else's client gets 404, as if it didn't exist.
+pub fn viewer_for(state: State, caller: SignedIn<Text>, client: Str) -> Viewer {
+  claim if succeeds {
+    result.reader.owner == client
+      and (caller.role >= engineer_role or state.administrators.has((client, caller.id)))
+  }
+
+  is_allowed = caller.role >= engineer_role or state.administrators.has((client, caller.id))
+  if not is_allowed or not state.clients.has(client) { fail error.not_found() }
+  Viewer { reader: private_rows.read_as(client) }
+}
+
+// For a change that's made in the client's name.
+pub fn administrator_for(state: State, tx: Tx, client: Str) -> Viewer {
+  claim if succeeds {
+    result.reader.owner == client and state.administrators.has((client, tx.user_id))
+  }
+
+  if state.administrators.has((client, tx.user_id)) {
+    return Viewer { reader: private_rows.read_as(client) }
+  }
+
+  if tx.role < engineer_role or not state.clients.has(client) { fail error.not_found() }
+  fail error.forbidden("only the client's administrators may do that")
+}
+
+pub fn Viewer.client_id(self) -> Str { @reader.owner }
+
+pub fn Viewer.client(self, state: State) -> Client {
+  @open(state.clients.get(@client_id()) else panic("a viewer's client was removed"))
+}
+
+fn Viewer.open<T: Copy + Owned>(self, stored: Private<T>) -> T {
+  stored.read(@reader) else panic("a row is kept under another client's key")
+}
+
+pub fn may_see_every_client(caller: SignedIn<Text>) -> Bool { caller.role >= engineer_role }

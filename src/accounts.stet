@@ -1,5 +1,4 @@
 // Signing up and logging in. A new account can do nothing until it's given a role.
-import error
 import json { Json }
 import server/http { Anyone, NoLimit, Request, Response, SignedIn }
 import server/members
@@ -32,7 +31,9 @@ fn log_out(caller: SignedIn<Text>, request: Request) -> Response {
 
 pub data Person is Json { id: Text, name: Text }
 
-fn show_caller(caller: SignedIn<Text>) -> Person {
-  member = error.found(database.members().get(caller.id))
-  Person { id: member.id, name: member.name }
+pub fn person(id: Str) -> Person {
+  member = database.members().get(id) else panic("accounts are never removed")
+  Person { id, name: member.name }
 }
+
+fn show_caller(caller: SignedIn<Text>) -> Person { person(caller.id) }

@@ -8,13 +8,20 @@ import server/auth
 import server/config
 import server/http
 import server/members
+import server/private_rows
 import server/saved_state
+import ./access
 import ./accounts
+import ./administrators
 import ./changes
+import ./clients
 import ./engineers
 import ./modules
 import ./releases
 import ./state { database, engineer_role, owner_role }
+
+// A client's rows can only be read through these two, whose claims say whom they let in.
+claim never uses private_rows.read_as except [access.viewer_for, access.administrator_for]
 
 fn add_routes(edit router: http.Router<Text>) {
   accounts.add_routes(edit router)
@@ -22,6 +29,8 @@ fn add_routes(edit router: http.Router<Text>) {
   engineers.add_routes(edit router)
   releases.add_routes(edit router)
   changes.add_routes(edit router)
+  clients.add_routes(edit router)
+  administrators.add_routes(edit router)
   router.health("/healthz", () => true)
 }
 

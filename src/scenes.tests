@@ -62,3 +62,20 @@ pub fn reversed(action: Text? = none) -> Text {
 pub fn record(engineer: TestClient, change: Str, release: Str, happening: Str) {
   expect engineer.put("/changes/{change}/history/{release}", happening).status() == 200
 }
+
+// A client's path, and its one administrator, who has the client's name.
+pub data Account { path: Text, admin: TestClient }
+
+pub fn add_client(
+  engineer: TestClient,
+  name: Str,
+  installed: Str,
+  target: Str,
+  modules: List<Text> = ["payroll"],
+) -> Account {
+  client = json.object().put("name", name).put("installed", installed).put("target", target)
+  id = engineer.post("/clients", client.put("modules", modules).finish()).text_at("id")
+  admin = sign_up(name)
+  expect engineer.put("/clients/{id}/administrators/{id_of(admin)}", "").status() == 204
+  Account { path: "/clients/{id}", admin }
+}

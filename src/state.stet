@@ -1,9 +1,11 @@
 // The stored data, and the rules that every change to it has to follow.
+import json { Json }
+import server/private_rows { Private }
 import server/saved_state { Tx }
 import server/store
 import ./history { Lineage, Record }
 import ./names { Name }
-import ./posts { Change }
+import ./posts { Change, Modules }
 
 // The roles of the vendor's staff. The owner is an engineer too, and everyone else has role 0.
 pub const engineer_role = 1
@@ -32,12 +34,42 @@ pub ChangeIndexes is store.Indexes<Text, Change> {
   }
 }
 
+pub data Upgrade { installed: Name, target: Name, modules: Modules }
+pub Upgrade is Json
+
+pub data Client { name: Text, upgrade: Upgrade }
+
+pub data ClientIndexes { release: store.Index<Text> }
+
+pub ClientIndexes is store.Indexes<Text, Private<Client>> {
+  fn add_keys(edit self, _id: Text, stored: Private<Client>) {
+    upgrade = stored.read_for_index(@release).upgrade
+    @release.add(upgrade.installed)
+    @release.add(upgrade.target)
+  }
+}
+
+// Its key, which is a client's id and a member's, says all that there is to say.
+pub data Administrator {}
+
+pub data AdministratorIndexes { member: store.Index<Text> }
+
+pub AdministratorIndexes is store.Indexes<(Text, Text), Administrator> {
+  fn add_keys(edit self, key: (Text, Text), _row: Administrator) { @member.add(key.1) }
+}
+
+// A `Private` row's owner is its client's id.
 pub type State {
   pub modules: store.Table<Name, Module> = store.Table.new(max_rows: 1_000),
   pub releases: store.Table<Name, Release, store.InMemory, ReleaseIndexes> =
     store.Table.new(max_rows: 10_000),
   pub changes: store.Table<Text, Change, store.InMemory, ChangeIndexes> =
     store.Table.new(max_rows: 50_000),
+  pub clients: store.Table<Text, Private<Client>, store.InMemory, ClientIndexes> = store.Table(),
+  pub administrators: store.Table<(
+    Text,
+    Text,
+  ), Administrator, store.InMemory, AdministratorIndexes> = store.Table(),
 }
 
 pub State is store.Tables
@@ -58,13 +90,22 @@ pub State is saved_state.Stored {
 
   fn rules(before: State, after: State, edit tx: Tx) {
     // A new table won't compile until it's listed here.
-    State { modules, releases, changes } = after
+    State { modules, releases, changes, clients, administrators } = after
 
     is_engineer = tx.role >= engineer_role
     by_engineer = modules.all_changes(before.modules, (_, _, _) => is_engineer)
       and releases.all_changes(before.releases, (_, _, _) => is_engineer)
       and changes.all_changes(before.changes, (_, _, _) => is_engineer)
     tx.guard_rule("only engineers change the catalog", by_engineer)
+
+    is_appointed = administrators.all_changes(before.administrators, (_, _, _) => is_engineer)
+    tx.guard_rule("only engineers appoint administrators", is_appointed)
+
+    by_administrator = clients.all_changes(before.clients, (id, was, _) => {
+      if was is none { is_engineer } else { before.administrators.has((id, tx.user_id)) }
+    })
+
+    tx.guard_rule("only its administrators act for a client", by_administrator)
 
     release_rules(before, after, edit tx)
     history_rules(before, after, edit tx)
@@ -92,7 +133,9 @@ fn State.is_in_place(self, release: Release) -> Bool {
 }
 
 fn State.uses_release(self, name: Str) -> Bool {
-  @releases.count_by(it => it.follows, name) > 0 or @changes.count_by(it => it.release, name) > 0
+  @releases.count_by(it => it.follows, name) > 0
+    or @changes.count_by(it => it.release, name) > 0
+    or @clients.count_by(it => it.release, name) > 0
 }
 
 fn history_rules(before: State, after: State, edit tx: Tx) {

@@ -22,7 +22,14 @@ fn example() -> State {
   state.releases.put("1.1", following("1.0", depth: 1))
   post = Post { title: "Rounding", kind: :fix, modules: ["payroll"] }
   state.changes.put("rounding", Change { post, history: [] })
+  put_client(edit state, "acme", target: "1.0")
+  state.administrators.put(("acme", "ann"), Administrator {})
   state
+}
+
+fn put_client(edit state: State, id: Str, target: Name) {
+  upgrade = Upgrade { installed: "1.0", target, modules: ["payroll"] }
+  state.clients.put(id, Private(id, Client { name: id, upgrade }))
 }
 
 fn following(parent: Name, depth: Int) -> Release {
@@ -57,4 +64,17 @@ test "a change's history makes sense" {
   expect record_history([shipped, shipped]) == rule
   expect record_history([Record { release: "9.0", event: :shipped }]) == rule
   expect record_history([Record { release: "1.0", event: :reversed }]).contains("only be reversed")
+}
+
+test "only engineers appoint administrators" {
+  expect by_member("ann", state => state.administrators.put(("acme", "bo"), Administrator {}))
+    == "only engineers appoint administrators"
+}
+
+test "only its administrators act for a client" {
+  rule = "only its administrators act for a client"
+  expect by_member("ann", state => put_client(edit state, "acme", target: "1.1")) == ""
+  expect by_member("bo", state => put_client(edit state, "acme", target: "1.1")) == rule
+  expect by_engineer(state => put_client(edit state, "acme", target: "1.1")) == rule
+  expect by_member("ann", state => put_client(edit state, "bolt", target: "1.1")) == rule
 }
