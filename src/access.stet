@@ -50,3 +50,11 @@ fn Viewer.open<T: Copy + Owned>(self, stored: Private<T>) -> T {
 }
 
 pub fn may_see_every_client(caller: SignedIn<Text>) -> Bool { caller.role >= engineer_role }
+
+// Anyone can sign up, so an account alone doesn't open the lists of modules and releases.
+pub fn require_catalog_reader(state: State, caller: SignedIn<Text>) {
+  is_administrator = state.administrators.count_by(it => it.member, caller.id) > 0
+  if caller.role < engineer_role and not is_administrator {
+    fail error.forbidden("only engineers and clients' administrators may see that")
+  }
+}

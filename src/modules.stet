@@ -2,14 +2,27 @@
 // from the clients who use it.
 import error
 import json { Json }
-import server/http { Created, Reply, Request, Response, Staff }
+import server/http { Created, Reply, Request, Response, SignedIn, Staff }
 import server/verbs { Verbs }
+import ./access
 import ./names { Name, Title }
+import ./paging { Page, Wanted }
 import ./state { database, Module, State }
 
-pub fn add_routes(edit router: http.Router<Text>) { router.write("POST /modules", create) }
+pub fn add_routes(edit router: http.Router<Text>) {
+  router.read("GET /modules", list)
+  router.write("POST /modules", create)
+}
 
 data NamedModule is Json { name: Name, title: Title }
+
+fn list(caller: SignedIn<Text>, request: Request, wanted: Wanted) -> Page<NamedModule> {
+  database.read(request, state => {
+    access.require_catalog_reader(state, caller)
+    Page.of(state.modules.all()
+      .page(wanted.from, wanted.limit, (name, row) => { NamedModule { name, title: row.title } }))
+  })
+}
 
 fn create(engineer: Staff<Text>, request: Request, new: NamedModule) -> Response {
   database.write(request, engineer, (state, _) => {

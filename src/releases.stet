@@ -2,8 +2,9 @@
 // each branch is one line of it.
 import error
 import json { Json }
-import server/http { Created, Reply, Request, Response, Staff }
+import server/http { Created, Reply, Request, Response, SignedIn, Staff }
 import server/verbs { Verbs }
+import ./access
 import ./names { Name }
 import ./paging { Page, Wanted }
 import ./state { database, Release, State }
@@ -17,8 +18,9 @@ pub fn add_routes(edit router: http.Router<Text>) {
 data NamedRelease { name: Name, branch: Name, follows: Name? }
 NamedRelease is Json { writes_null = true }
 
-fn list(_: Staff<Text>, request: Request, wanted: Wanted) -> Page<NamedRelease> {
+fn list(caller: SignedIn<Text>, request: Request, wanted: Wanted) -> Page<NamedRelease> {
   database.read(request, state => {
+    access.require_catalog_reader(state, caller)
     rows = state.releases.all_by(it => it.place)
     Page.of(rows.page(wanted.from, wanted.limit, (name, release) => {
       NamedRelease { name, branch: release.branch, follows: release.follows }
