@@ -17,6 +17,7 @@ import ./changes
 import ./clients
 import ./engineers
 import ./modules
+import ./notes
 import ./releases
 import ./state { database, engineer_role, owner_role }
 
@@ -31,6 +32,7 @@ fn add_routes(edit router: http.Router<Text>) {
   changes.add_routes(edit router)
   clients.add_routes(edit router)
   administrators.add_routes(edit router)
+  notes.add_routes(edit router)
   router.health("/healthz", () => true)
 }
 

@@ -8,10 +8,14 @@ import ./scenes {
   sign_up,
 }
 
+// Changes belong to no one client, so they're posted here.
 fn with_catalog(scene: fn()) {
   scenes.with_server(() => {
     (owner, eve) = (set_up_catalog(), sign_up("eve"))
     expect owner.put("/engineers/{id_of(eve)}", "").status() == 204
+    change = post_change(eve, "Rounding", action: "Recalculate")
+    record(eve, change, "2.0", shipped)
+    record(eve, change, "1.2", copied)
     scene()
   })
 }
@@ -20,9 +24,7 @@ fn with_catalog(scene: fn()) {
 // back in. engineers.tests covers the owner's two routes.
 fn set_up_customer(name: Str) -> Customer {
   eve = log_in("eve")
-  change = post_change(eve, "Rounding", action: "Recalculate")
-  record(eve, change, "2.0", shipped)
-  record(eve, change, "1.2", copied)
+  change = eve.get("/changes").text_at("items.0.id")
   record(eve, change, "2.2", reversed("Reindex"))
 
   client = add_client(eve, name, "1.0", "2.1")

@@ -3,7 +3,8 @@ import json { Json }
 import server/private_rows { Private }
 import server/saved_state { Tx }
 import server/store
-import ./history { Lineage, Record }
+import ./entries { Plan }
+import ./history { Journey, Lineage, Record }
 import ./names { Name }
 import ./posts { Change, Modules }
 
@@ -76,13 +77,18 @@ pub State is store.Tables
 
 pub const database = saved_state.Database<State>.new()
 
-pub fn State.lineage(self, release: Str) -> Lineage {
-  var depths = Map<Text, Int>(), name: Text = release
+pub fn State.lineage(self, release: Name) -> Lineage {
+  var depths = Map<Text, Int>(), name: Name = release
   loop {
     row = @releases.get(name) else panic("a release that's in use was removed")
     depths[name] = row.depth
     name = row.follows else return Lineage { depths }
   }
+}
+
+pub fn State.plan(self, upgrade: Upgrade) -> Plan {
+  journey = Journey { installed: @lineage(upgrade.installed), target: @lineage(upgrade.target) }
+  Plan { journey, modules: Set.of(upgrade.modules) }
 }
 
 pub State is saved_state.Stored {
