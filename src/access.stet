@@ -4,7 +4,8 @@ import error
 import server/http { SignedIn, Staff }
 import server/private_rows { Private, Reader }
 import server/saved_state { Tx }
-import ./state { Client, engineer_role, owner_role, State }
+import ./entries { Entry }
+import ./state { Acknowledgment, Client, engineer_role, owner_role, State }
 
 pub fn require_owner(caller: Staff<Text>) {
   if caller.role < owner_role { fail error.forbidden("only the owner may do that") }
@@ -43,6 +44,16 @@ pub fn Viewer.client_id(self) -> Str { @reader.owner }
 
 pub fn Viewer.client(self, state: State) -> Client {
   @open(state.clients.get(@client_id()) else panic("a viewer's client was removed"))
+}
+
+// Fails with 404 unless the change is in the client's notes.
+pub fn Viewer.entry(self, state: State, change: Str) -> Entry {
+  plan = state.plan(@client(state).upgrade)
+  error.found(plan.entry(error.found(state.changes.get(change))))
+}
+
+pub fn Viewer.acknowledgment(self, state: State, change: Str) -> Acknowledgment? {
+  @open(try state.acknowledgments.get((@client_id(), change)))
 }
 
 fn Viewer.open<T: Copy + Owned>(self, stored: Private<T>) -> T {

@@ -1,5 +1,7 @@
 // The entries of a client's notes.
+import codec
 import json { Json }
+import sha256
 import ./history { Impact, Journey, Status, has_change, leaves_action }
 import ./posts { Change, Kind, Post }
 
@@ -20,6 +22,9 @@ pub data Entry {
 }
 
 pub Entry is Json { writes_null = true }
+
+// Acknowledgments are saved with this hash, so changing an Entry's JSON would void them all.
+pub fn Entry.version(self) -> Text { codec.hex(sha256.sha256(json.encode(self))) }
 
 pub spec fn concerns(plan: Plan, post: Post) -> Bool {
   post.modules.size == 0 or any name in post.modules { plan.modules.has(name) }

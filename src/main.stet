@@ -12,6 +12,7 @@ import server/private_rows
 import server/saved_state
 import ./access
 import ./accounts
+import ./acknowledgments
 import ./administrators
 import ./changes
 import ./clients
@@ -33,6 +34,7 @@ fn add_routes(edit router: http.Router<Text>) {
   clients.add_routes(edit router)
   administrators.add_routes(edit router)
   notes.add_routes(edit router)
+  acknowledgments.add_routes(edit router)
   router.health("/healthz", () => true)
 }
 

@@ -32,6 +32,7 @@ fn set_up_customer(name: Str) -> Customer {
   seat = "{client.path}/administrators/{id_of(spare)}"
   expect eve.put(seat, "").status() == 204
   expect client.admin.patch(client.path, `{"target":"2.0"}`).status() == 200
+  expect client.acknowledge(change, client.version(change)).status() == 200
 
   Customer {
     people: [client.admin],

@@ -79,3 +79,16 @@ pub fn add_client(
   expect engineer.put("/clients/{id}/administrators/{id_of(admin)}", "").status() == 204
   Account { path: "/clients/{id}", admin }
 }
+
+pub fn Account.entry(self, change: Str) -> Reply { @admin.get("{@path}/notes/{change}") }
+
+pub fn Account.version(self, change: Str) -> Text { @entry(change).text_at("version") }
+
+pub fn Account.is_acknowledged(self, change: Str) -> Bool {
+  @entry(change).json_at("acknowledged") != "null"
+}
+
+pub fn Account.acknowledge(self, change: Str, version: Str) -> Reply {
+  seen = json.object().put("version", version).finish()
+  @admin.put("{@path}/notes/{change}/acknowledgment", seen)
+}

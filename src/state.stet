@@ -59,6 +59,9 @@ pub AdministratorIndexes is store.Indexes<(Text, Text), Administrator> {
   fn add_keys(edit self, key: (Text, Text), _row: Administrator) { @member.add(key.1) }
 }
 
+// `version` is that of the entry which was acknowledged, and `by` is a member's id.
+pub data Acknowledgment { version: Text, by: Text, at: Moment }
+
 // A `Private` row's owner is its client's id.
 pub type State {
   pub modules: store.Table<Name, Module> = store.Table.new(max_rows: 1_000),
@@ -71,6 +74,9 @@ pub type State {
     Text,
     Text,
   ), Administrator, store.InMemory, AdministratorIndexes> = store.Table(),
+
+  // By client and change.
+  pub acknowledgments: store.Table<(Text, Text), Private<Acknowledgment>> = store.Table(),
 }
 
 pub State is store.Tables
@@ -96,7 +102,7 @@ pub State is saved_state.Stored {
 
   fn rules(before: State, after: State, edit tx: Tx) {
     // A new table won't compile until it's listed here.
-    State { modules, releases, changes, clients, administrators } = after
+    State { modules, releases, changes, clients, administrators, acknowledgments } = after
 
     is_engineer = tx.role >= engineer_role
     by_engineer = modules.all_changes(before.modules, (_, _, _) => is_engineer)
@@ -107,11 +113,15 @@ pub State is saved_state.Stored {
     is_appointed = administrators.all_changes(before.administrators, (_, _, _) => is_engineer)
     tx.guard_rule("only engineers appoint administrators", is_appointed)
 
-    by_administrator = clients.all_changes(before.clients, (id, was, _) => {
+    plans_upgrade = clients.all_changes(before.clients, (id, was, _) => {
       if was is none { is_engineer } else { before.administrators.has((id, tx.user_id)) }
     })
 
-    tx.guard_rule("only its administrators act for a client", by_administrator)
+    acknowledges = acknowledgments.all_changes(before.acknowledgments, ((client, _), _, _) => {
+      before.administrators.has((client, tx.user_id))
+    })
+
+    tx.guard_rule("only its administrators act for a client", plans_upgrade and acknowledges)
 
     release_rules(before, after, edit tx)
     history_rules(before, after, edit tx)

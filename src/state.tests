@@ -77,4 +77,8 @@ test "only its administrators act for a client" {
   expect by_member("bo", state => put_client(edit state, "acme", target: "1.1")) == rule
   expect by_engineer(state => put_client(edit state, "acme", target: "1.1")) == rule
   expect by_member("ann", state => put_client(edit state, "bolt", target: "1.1")) == rule
+
+  row = Private("acme", Acknowledgment { version: "", by: "ann", at: Moment.epoch() })
+  expect by_member("ann", state => state.acknowledgments.put(("acme", "rounding"), row)) == ""
+  expect by_engineer(state => state.acknowledgments.put(("acme", "rounding"), row)) == rule
 }
