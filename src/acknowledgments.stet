@@ -5,8 +5,8 @@ import server/http { Request, Response, SignedIn }
 import server/private_rows { Private }
 import server/verbs { Verbs }
 import ./access { Viewer }
-import ./entries { Entry }
-import ./state { Acknowledgment, database, State }
+import ./entries { Entry, Plan }
+import ./state { Acknowledgment, Changes, database, State }
 
 pub fn add_routes(edit router: http.Router<Text>) {
   router.write("PUT /clients/:client/notes/:change/acknowledgment", acknowledge)
@@ -19,6 +19,35 @@ pub data Receipt is Json { by: Text, at: Moment }
 pub fn receipt(state: State, viewer: Viewer, change: Str, entry: Entry) -> Receipt? {
   saved = try viewer.acknowledgment(state, change)
   if saved.version == entry.version() { Receipt { by: saved.by, at: saved.at } } else { none }
+}
+
+// Whether the change has an entry under both plans, and they're identical.
+fn is_unchanged(changes: Changes, id: Str, before: Plan, after: Plan) -> Bool {
+  change = changes.get(id) else return false
+  before.entry(change) is some(entry) and after.entry(change) == entry
+}
+
+// Removes the others for good, so going back to an earlier target doesn't bring them back.
+pub fn keep_identical(edit state: State, client: Str, before: Plan, after: Plan) {
+  claim every key: (Text, Text) {
+    if key.0 != client or is_unchanged(state.changes, key.1, before, after) {
+      state.acknowledgments.row(key) == (old state).acknowledgments.row(key)
+    } else {
+      state.acknowledgments.row(key) is none
+    }
+  }
+
+  keys = state.acknowledgments.all().under(client).keys()
+  stale = keys.filter(key => not is_unchanged(state.changes, key.1, before, after))
+  for done, key in stale {
+    invariant identical(state.changes, (old state).changes)
+    invariant every other: (Text, Text) {
+      state.acknowledgments.row(other)
+        == if stale[..done].has(other) { none } else { (old state).acknowledgments.row(other) }
+    }
+
+    state.acknowledgments.remove(key)
+  }
 }
 
 // The version shows what the administrator read, which may have changed since.

@@ -1,5 +1,8 @@
+import tasks
 import server/scenarios
-import ./scenes { add_client, id_of, post_change, record, set_up_catalog, shipped, with_server }
+import ./scenes {
+  add_client, copied, id_of, post_change, record, reversed, set_up_catalog, shipped, with_server,
+}
 
 test "an acknowledgment is for one client, and can be withdrawn" with scenarios {
   with_server(() => {
@@ -42,5 +45,71 @@ test "an engineer's correction calls for a new acknowledgment" with scenarios {
     expect not acme.is_acknowledged(id)
     expect acme.acknowledge(id, seen).text_at("error") == "changed"
     expect acme.acknowledge(id, acme.version(id)).status() == 200 and acme.is_acknowledged(id)
+  })
+}
+
+test "changing the target keeps only the acknowledgments of identical entries" with scenarios {
+  with_server(() => {
+    eve = set_up_catalog()
+    same = post_change(eve, "Same", action: "Recalculate")
+    undone = post_change(eve, "Undone", action: "Enable the cache")
+    gone = post_change(eve, "Gone", action: "Restart")
+    for id in [same, undone, gone] { record(eve, id, "2.0", shipped) }
+    record(eve, undone, "2.2", reversed("Drop its table"))
+    record(eve, gone, "2.2", reversed())
+    record(eve, same, "1.1", copied)
+
+    (acme, bolt) = (add_client(eve, "acme", "1.0", "2.1"), add_client(eve, "bolt", "1.0", "2.1"))
+    for client in [acme, bolt] {
+      for id in [same, undone, gone] { _ = client.acknowledge(id, client.version(id)) }
+    }
+
+    acme.set_target("2.2")
+    expect acme.is_acknowledged(same) and not acme.is_acknowledged(undone)
+    expect acme.acknowledge(gone, bolt.version(gone)).status() == 404
+
+    acme.set_target("2.1")
+    expect [same, undone, gone].map(id => acme.is_acknowledged(id)) == [true, false, false]
+    expect [same, undone, gone].all(id => bolt.is_acknowledged(id))
+
+    // The copy arrives in another release.
+    acme.set_target("1.1")
+    expect not acme.is_acknowledged(same)
+  })
+}
+
+test "an acknowledgment that races with a new target doesn't outlive its entry" with scenarios {
+  with_server(() => {
+    eve = set_up_catalog()
+    id = post_change(eve, "Cache", action: "Enable the cache")
+    record(eve, id, "2.0", shipped)
+    record(eve, id, "2.2", reversed("Drop its table"))
+    acme = add_client(eve, "acme", "1.0", "2.1")
+    seen = acme.version(id)
+
+    (reply, _) = simulate(only: [], () => {
+      tasks.all(() => acme.acknowledge(id, seen), () => acme.set_target("2.2"))
+    })
+
+    expect reply.status() == 200 or reply.text_at("error") == "changed"
+    expect not acme.is_acknowledged(id)
+    acme.set_target("2.1")
+    expect not acme.is_acknowledged(id)
+  })
+}
+
+test "whatever fails, a new target and its acknowledgments are saved together" with scenarios {
+  with_server(() => {
+    eve = set_up_catalog()
+    id = post_change(eve, "Cache", action: "Enable the cache")
+    record(eve, id, "2.1", shipped)
+    acme = add_client(eve, "acme", "1.0", "2.1")
+    expect acme.acknowledge(id, acme.version(id)).status() == 200
+
+    reply = simulate(() => acme.admin.patch(acme.path, `{"target":"2.0"}`))
+    has_moved = acme.admin.get(acme.path).text_at("target") == "2.0"
+    if reply.end is :status(200) { expect has_moved }
+    acme.set_target("2.1")
+    expect acme.is_acknowledged(id) == not has_moved
   })
 }

@@ -6,6 +6,7 @@ import server/http { Created, Patch, Reply, Request, Response, SignedIn, Staff }
 import server/private_rows { Private }
 import server/verbs { Verbs }
 import ./access
+import ./acknowledgments
 import ./modules
 import ./names { Title }
 import ./paging { Page, Wanted }
@@ -64,8 +65,10 @@ fn change_upgrade(
   database.write(request, caller, (state, tx) => {
     viewer = access.administrator_for(state, tx, client)
     var row = viewer.client(state)
+    before = state.plan(row.upgrade)
     row.upgrade = patch.applied_to(row.upgrade)
     require_known(state, row.upgrade)
+    acknowledgments.keep_identical(edit state, client, before, state.plan(row.upgrade))
     state.clients.put(client, Private(client, row))
     http.json_of(200, view(client, row))
   })

@@ -92,3 +92,7 @@ pub fn Account.acknowledge(self, change: Str, version: Str) -> Reply {
   seen = json.object().put("version", version).finish()
   @admin.put("{@path}/notes/{change}/acknowledgment", seen)
 }
+
+pub fn Account.set_target(self, release: Str) {
+  expect @admin.patch(@path, json.object().put("target", release).finish()).status() == 200
+}

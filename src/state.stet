@@ -35,6 +35,8 @@ pub ChangeIndexes is store.Indexes<Text, Change> {
   }
 }
 
+pub type Changes = store.Table<Text, Change, store.InMemory, ChangeIndexes>
+
 pub data Upgrade { installed: Name, target: Name, modules: Modules }
 pub Upgrade is Json
 
@@ -67,8 +69,7 @@ pub type State {
   pub modules: store.Table<Name, Module> = store.Table.new(max_rows: 1_000),
   pub releases: store.Table<Name, Release, store.InMemory, ReleaseIndexes> =
     store.Table.new(max_rows: 10_000),
-  pub changes: store.Table<Text, Change, store.InMemory, ChangeIndexes> =
-    store.Table.new(max_rows: 50_000),
+  pub changes: Changes = store.Table.new(max_rows: 50_000),
   pub clients: store.Table<Text, Private<Client>, store.InMemory, ClientIndexes> = store.Table(),
   pub administrators: store.Table<(
     Text,
