@@ -1,11 +1,12 @@
 // Who may do what. A route that takes `Staff` is for engineers, and every other test of the caller
 // is here. Engineers may look at any client, but only a client's administrators act for it.
 import error
+import json { Json }
 import server/http { SignedIn, Staff }
 import server/private_rows { Private, Reader }
 import server/saved_state { Tx }
-import ./entries { Entry }
-import ./state { Acknowledgment, Client, engineer_role, owner_role, State }
+import ./entries { Entry, Plan }
+import ./state { Acknowledgment, Client, engineer_role, owner_role, Question, State }
 
 pub fn require_owner(caller: Staff<Text>) {
   if caller.role < owner_role { fail error.forbidden("only the owner may do that") }
@@ -58,6 +59,33 @@ pub fn Viewer.acknowledgment(self, state: State, change: Str) -> Acknowledgment?
 
 fn Viewer.open<T: Copy + Owned>(self, stored: Private<T>) -> T {
   stored.read(@reader) else panic("a row is kept under another client's key")
+}
+
+// A question as clients see it. It has nothing that says who asked.
+pub data SharedQuestion is Json { id: Text, change: Text, text: Text, at: Moment, is_ours: Bool }
+
+pub fn share(id: Str, question: Question, is_ours: Bool) -> SharedQuestion {
+  SharedQuestion { id, change: question.change, text: question.text, at: question.at, is_ours }
+}
+
+pub fn Viewer.has_asked(self, stored: Private<Question>) -> Bool { stored.owner == @reader.owner }
+
+// This is the one way for a client to see another's row. `plan` has to be the viewer's own.
+pub fn Viewer.read_question(
+  self,
+  state: State,
+  plan: Plan,
+  id: Str,
+  stored: Private<Question>,
+) -> SharedQuestion? {
+  claim if result is some(shared) and stored.owner != @reader.owner {
+    state.changes.row(shared.change) is some(change) and plan.entry(change) is not none
+  }
+
+  question = stored.read(private_rows.read_as(stored.owner)) else panic("its owner can read a row")
+  change = state.changes.get(question.change) else panic("changes are never removed")
+  is_ours = @has_asked(stored)
+  if is_ours or plan.entry(change) is not none { share(id, question, is_ours) } else { none }
 }
 
 pub fn may_see_every_client(caller: SignedIn<Text>) -> Bool { caller.role >= engineer_role }

@@ -19,11 +19,16 @@ import ./clients
 import ./engineers
 import ./modules
 import ./notes
+import ./questions
 import ./releases
 import ./state { database, engineer_role, owner_role }
 
-// A client's rows can only be read through these two, whose claims say whom they let in.
-claim never uses private_rows.read_as except [access.viewer_for, access.administrator_for]
+// A client's rows can only be read through these functions, whose claims say whom they let in.
+claim never uses private_rows.read_as except [
+  access.viewer_for,
+  access.administrator_for,
+  access.Viewer.read_question,
+]
 
 fn add_routes(edit router: http.Router<Text>) {
   accounts.add_routes(edit router)
@@ -35,6 +40,7 @@ fn add_routes(edit router: http.Router<Text>) {
   administrators.add_routes(edit router)
   notes.add_routes(edit router)
   acknowledgments.add_routes(edit router)
+  questions.add_routes(edit router)
   router.health("/healthz", () => true)
 }
 

@@ -33,6 +33,7 @@ fn set_up_customer(name: Str) -> Customer {
   expect eve.put(seat, "").status() == 204
   expect client.admin.patch(client.path, `{"target":"2.0"}`).status() == 200
   expect client.acknowledge(change, client.version(change)).status() == 200
+  expect client.ask(change, "Why?").status() == 201
 
   Customer {
     people: [client.admin],
@@ -51,7 +52,12 @@ fn set_up_customer(name: Str) -> Customer {
 
 test "each route keeps clients apart" with scenarios {
   set_time_limit(5m)
-  access_test.run(with_catalog, set_up_customer, [:untested("/engineers/:id")])
+  access_test.run(with_catalog, set_up_customer, [
+    :untested("/engineers/:id"),
+    // The spec has questions reach other clients. questions.tests covers which, and what they see.
+    :shared_reply("GET /clients/:client/questions"),
+    :shared_reply("GET /clients/:client/notes/:change/questions"),
+  ])
 }
 
 test "no sequence of requests breaks a rule" (seed: request_search.Seed) with scenarios {

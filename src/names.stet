@@ -18,5 +18,9 @@ pub type Title = Text where not it.is_blank() and it.size <= 200, "must be 1 to 
 pub type Instructions = Text
   where not it.is_blank() and it.size <= 2_000, "must be 1 to 2,000 bytes of text"
 
+// A question or an answer.
+pub type Message = Text
+  where not it.is_blank() and it.size <= 4_000, "must be 1 to 4,000 bytes of text"
+
 expect is_name("4.2.0-rc_1") and is_name("a".repeat(64))
 expect ["", "..", "Payroll", "a/b", "a b", "a".repeat(65)].all(text => not is_name(text))

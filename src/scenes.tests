@@ -96,3 +96,7 @@ pub fn Account.acknowledge(self, change: Str, version: Str) -> Reply {
 pub fn Account.set_target(self, release: Str) {
   expect @admin.patch(@path, json.object().put("target", release).finish()).status() == 200
 }
+
+pub fn Account.ask(self, change: Str, text: Str) -> Reply {
+  @admin.post("{@path}/notes/{change}/questions", json.object().put("text", text).finish())
+}

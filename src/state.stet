@@ -64,6 +64,17 @@ pub AdministratorIndexes is store.Indexes<(Text, Text), Administrator> {
 // `version` is that of the entry which was acknowledged, and `by` is a member's id.
 pub data Acknowledgment { version: Text, by: Text, at: Moment }
 
+pub data Question { change: Text, text: Text, by: Text, at: Moment }
+
+pub data QuestionIndexes { change: store.Index<Text>, client: store.Index<Text> }
+
+pub QuestionIndexes is store.Indexes<Text, Private<Question>> {
+  fn add_keys(edit self, _id: Text, stored: Private<Question>) {
+    @change.add(stored.read_for_index(@change).change)
+    @client.add(stored.owner)
+  }
+}
+
 // A `Private` row's owner is its client's id.
 pub type State {
   pub modules: store.Table<Name, Module> = store.Table.new(max_rows: 1_000),
@@ -78,6 +89,9 @@ pub type State {
 
   // By client and change.
   pub acknowledgments: store.Table<(Text, Text), Private<Acknowledgment>> = store.Table(),
+
+  pub questions: store.Table<Text, Private<Question>, store.InMemory, QuestionIndexes> =
+    store.Table(),
 }
 
 pub State is store.Tables
@@ -103,7 +117,8 @@ pub State is saved_state.Stored {
 
   fn rules(before: State, after: State, edit tx: Tx) {
     // A new table won't compile until it's listed here.
-    State { modules, releases, changes, clients, administrators, acknowledgments } = after
+    State { modules, releases, changes, clients, administrators, acknowledgments, questions: _ } =
+      after
 
     is_engineer = tx.role >= engineer_role
     by_engineer = modules.all_changes(before.modules, (_, _, _) => is_engineer)
@@ -126,6 +141,7 @@ pub State is saved_state.Stored {
 
     release_rules(before, after, edit tx)
     history_rules(before, after, edit tx)
+    question_rules(before, after, edit tx)
   }
 }
 
@@ -188,4 +204,30 @@ fn history_rules(before: State, after: State, edit tx: Tx) {
 fn State.had_change_before(self, record: Record, history: [Record]) -> Bool {
   parent = @releases.get(record.release)?.follows else return false
   @lineage(parent).arrival(history) is not none
+}
+
+fn question_rules(before: State, after: State, edit tx: Tx) {
+  by_asker = after.questions.all_new_values(
+    before.questions,
+    row => row.owner,
+    client => { before.administrators.has((client, tx.user_id)) },
+  )
+  tx.guard_rule("only its administrators ask in a client's name", by_asker)
+
+  is_left_alone = after.questions.all_old_rows(before.questions, row => {
+    before.administrators.has((row.owner, tx.user_id))
+  })
+
+  tx.guard_rule("nobody changes another client's question", is_left_alone)
+
+  within_quota = after.questions.all_new_values(
+    before.questions,
+    row => row.owner,
+    client => { after.questions.count_by(it => it.client, client) <= 10_000 },
+  )
+  tx.guard_rule(
+    "questions have a quota",
+    within_quota,
+    message: "A client has at most 10,000 questions.",
+  )
 }

@@ -24,7 +24,13 @@ fn example() -> State {
   state.changes.put("rounding", Change { post, history: [] })
   put_client(edit state, "acme", target: "1.0")
   state.administrators.put(("acme", "ann"), Administrator {})
+  put_question(edit state, "first")
   state
+}
+
+fn put_question(edit state: State, id: Str) {
+  question = Question { change: "rounding", text: "Why?", by: "ann", at: Moment.epoch() }
+  state.questions.put(id, Private("acme", question))
 }
 
 fn put_client(edit state: State, id: Str, target: Name) {
@@ -81,4 +87,18 @@ test "only its administrators act for a client" {
   row = Private("acme", Acknowledgment { version: "", by: "ann", at: Moment.epoch() })
   expect by_member("ann", state => state.acknowledgments.put(("acme", "rounding"), row)) == ""
   expect by_engineer(state => state.acknowledgments.put(("acme", "rounding"), row)) == rule
+}
+
+test "a question belongs to the client who asked it" {
+  expect by_member("ann", state => put_question(edit state, "second")) == ""
+  expect by_engineer(state => put_question(edit state, "second"))
+    == "only its administrators ask in a client's name"
+  expect by_member("bo", state => state.questions.remove("first"))
+    == "nobody changes another client's question"
+}
+
+test "a client has at most 10,000 questions" {
+  expect by_member("ann", state => for i in 1..10_000 { put_question(edit state, "{i}") }) == ""
+  expect by_member("ann", state => for i in 0..10_000 { put_question(edit state, "{i}") })
+    == "A client has at most 10,000 questions."
 }

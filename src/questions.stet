@@ -1,0 +1,77 @@
+// Administrators ask about a change, and each question reaches every client who faces that change.
+import error
+import json { Json }
+import server/http { Created, Reply, Request, Response, SignedIn }
+import server/private_rows { Private }
+import server/verbs { Verbs }
+import ./access { SharedQuestion }
+import ./names { Message }
+import ./paging { Page, Wanted }
+import ./state { database, Question }
+
+pub fn add_routes(edit router: http.Router<Text>) {
+  router.read("GET /clients/:client/questions", list)
+  router.read("GET /clients/:client/notes/:change/questions", list_for_entry)
+  router.write("POST /clients/:client/notes/:change/questions", ask)
+  router.write("DELETE /clients/:client/questions/:id", withdraw)
+}
+
+fn list(
+  caller: SignedIn<Text>,
+  request: Request,
+  client: Str,
+  wanted: Wanted,
+) -> Page<SharedQuestion> {
+  database.read(request, state => {
+    viewer = access.viewer_for(state, caller, client)
+    plan = state.plan(viewer.client(state).upgrade)
+    Page.of(state.questions.all().reversed().page(wanted.from, wanted.limit, (id, stored) => {
+      viewer.read_question(state, plan, id, stored)
+    }))
+  })
+}
+
+fn list_for_entry(
+  caller: SignedIn<Text>,
+  request: Request,
+  client: Str,
+  change: Str,
+  wanted: Wanted,
+) -> Page<SharedQuestion> {
+  database.read(request, state => {
+    viewer = access.viewer_for(state, caller, client)
+    _ = viewer.entry(state, change)
+    plan = state.plan(viewer.client(state).upgrade)
+    rows = state.questions.all_with_key(it => it.change, change).reversed()
+    Page.of(rows.page(wanted.from, wanted.limit, (id, stored) => {
+      viewer.read_question(state, plan, id, stored)
+    }))
+  })
+}
+
+data NewQuestion is Json { text: Message }
+
+fn ask(
+  caller: SignedIn<Text>,
+  request: Request,
+  client: Str,
+  change: Str,
+  new: NewQuestion,
+) -> Response {
+  database.write(request, caller, (state, tx) => {
+    _ = access.administrator_for(state, tx, client).entry(state, change)
+    id = tx.new_id()
+    question = Question { change, text: new.text, by: tx.user_id, at: tx.now }
+    state.questions.insert(id, Private(client, question))
+    Created(access.share(id, question, is_ours: true)).respond()
+  })
+}
+
+fn withdraw(caller: SignedIn<Text>, request: Request, client: Str, id: Str) -> Response {
+  database.write(request, caller, (state, tx) => {
+    viewer = access.administrator_for(state, tx, client)
+    if not viewer.has_asked(error.found(state.questions.get(id))) { fail error.not_found() }
+    state.questions.remove(id)
+    http.empty(204)
+  })
+}
