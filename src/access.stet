@@ -62,10 +62,20 @@ fn Viewer.open<T: Copy + Owned>(self, stored: Private<T>) -> T {
 }
 
 // A question as clients see it. It has nothing that says who asked.
-pub data SharedQuestion is Json { id: Text, change: Text, text: Text, at: Moment, is_ours: Bool }
+pub data SharedQuestion {
+  id: Text,
+  change: Text,
+  text: Text,
+  at: Moment,
+  answer: Text?,
+  is_ours: Bool,
+}
+
+pub SharedQuestion is Json { writes_null = true }
 
 pub fn share(id: Str, question: Question, is_ours: Bool) -> SharedQuestion {
-  SharedQuestion { id, change: question.change, text: question.text, at: question.at, is_ours }
+  Question { change, text, at, answer, by: _ } = question
+  SharedQuestion { id, change, text, at, answer, is_ours }
 }
 
 pub fn Viewer.has_asked(self, stored: Private<Question>) -> Bool { stored.owner == @reader.owner }
@@ -86,6 +96,10 @@ pub fn Viewer.read_question(
   change = state.changes.get(question.change) else panic("changes are never removed")
   is_ours = @has_asked(stored)
   if is_ours or plan.entry(change) is not none { share(id, question, is_ours) } else { none }
+}
+
+pub fn whole_question(_engineer: Staff<Text>, stored: Private<Question>) -> Question {
+  stored.read(private_rows.read_as(stored.owner)) else panic("its owner can read a row")
 }
 
 pub fn may_see_every_client(caller: SignedIn<Text>) -> Bool { caller.role >= engineer_role }

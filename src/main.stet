@@ -14,6 +14,7 @@ import ./access
 import ./accounts
 import ./acknowledgments
 import ./administrators
+import ./answers
 import ./changes
 import ./clients
 import ./engineers
@@ -23,11 +24,12 @@ import ./questions
 import ./releases
 import ./state { database, engineer_role, owner_role }
 
-// A client's rows can only be read through these functions, whose claims say whom they let in.
+// A client's rows can only be read through these functions, which say whom they let in.
 claim never uses private_rows.read_as except [
   access.viewer_for,
   access.administrator_for,
   access.Viewer.read_question,
+  access.whole_question,
 ]
 
 fn add_routes(edit router: http.Router<Text>) {
@@ -41,6 +43,7 @@ fn add_routes(edit router: http.Router<Text>) {
   notes.add_routes(edit router)
   acknowledgments.add_routes(edit router)
   questions.add_routes(edit router)
+  answers.add_routes(edit router)
   router.health("/healthz", () => true)
 }
 

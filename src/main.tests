@@ -41,6 +41,7 @@ fn set_up_customer(name: Str) -> Customer {
     staff_only: [
       "/engineers/*",
       "/changes/*",
+      "/questions/*",
       "POST /modules",
       "POST DELETE /releases/*",
       "POST /clients",

@@ -64,7 +64,7 @@ pub AdministratorIndexes is store.Indexes<(Text, Text), Administrator> {
 // `version` is that of the entry which was acknowledged, and `by` is a member's id.
 pub data Acknowledgment { version: Text, by: Text, at: Moment }
 
-pub data Question { change: Text, text: Text, by: Text, at: Moment }
+pub data Question { change: Text, text: Text, by: Text, at: Moment, answer: Text? = none }
 
 pub data QuestionIndexes { change: store.Index<Text>, client: store.Index<Text> }
 
@@ -215,7 +215,7 @@ fn question_rules(before: State, after: State, edit tx: Tx) {
   tx.guard_rule("only its administrators ask in a client's name", by_asker)
 
   is_left_alone = after.questions.all_old_rows(before.questions, row => {
-    before.administrators.has((row.owner, tx.user_id))
+    tx.role >= engineer_role or before.administrators.has((row.owner, tx.user_id))
   })
 
   tx.guard_rule("nobody changes another client's question", is_left_alone)
