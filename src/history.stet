@@ -11,7 +11,7 @@ pub data Record { release: Name, event: Event, action: Instructions? = none }
 pub Record is Json { writes_null = true }
 
 // A release and all those that it descends from, each with its depth. A deeper one is later.
-pub data Lineage { depths: Map<Text, Int> }
+pub data Lineage { depths: Map<Name, Int> }
 
 // The lineages of a client's installed release and of their target.
 pub data Journey { installed: Lineage, target: Lineage }

@@ -11,7 +11,7 @@ fn lineage(release: Str) -> Lineage {
     ["1.0", "2.0", "2.1", "2.2", "2.3"][..]
   }
 
-  var depths = Map<Text, Int>()
+  var depths = Map<Name, Int>()
   for depth, name in branch {
     depths[name] = depth
     if name == release { break }

@@ -98,12 +98,36 @@ pub State is store.Tables
 
 pub const database = saved_state.Database<State>.new()
 
+// Whether a release in `depths` follows this one.
+spec fn State.is_followed(self, depths: Map<Name, Int>, name: Name) -> Bool {
+  any child, _ in depths { @releases.row(child)?.follows == name }
+}
+
 pub fn State.lineage(self, release: Name) -> Lineage {
-  var depths = Map<Text, Int>(), name: Name = release
+  // It has the release, whatever one of its releases follows, and nothing else.
+  claim result.depths.has(release)
+  claim every name, depth in result.depths {
+    @releases.row(name) is some(row)
+      and row.depth == depth
+      and (if row.follows is some(parent) { result.depths.has(parent) })
+  }
+
+  claim every name, _ in result.depths { name == release or @is_followed(result.depths, name) }
+
+  var depths = Map<Name, Int>(), next = release
   loop {
-    row = @releases.get(name) else panic("a release that's in use was removed")
-    depths[name] = row.depth
-    name = row.follows else return Lineage { depths }
+    invariant next == release or (depths.has(release) and @is_followed(depths, next))
+    invariant every name, depth in depths {
+      @releases.row(name) is some(row)
+        and row.depth == depth
+        and (if row.follows is some(parent) { parent == next or depths.has(parent) })
+    }
+
+    invariant every name, _ in depths { name == release or @is_followed(depths, name) }
+
+    current = @releases.get(next) else panic("a release that's in use was removed")
+    depths[next] = current.depth
+    next = current.follows else return Lineage { depths }
   }
 }
 
