@@ -21,3 +21,31 @@
 6. No other client can see or change our releases, modules or acknowledgments, or learn that a
    question is ours.
 7. Only engineers change the record of releases and changes.
+
+## Other rules
+- A release has what the release that it follows had, apart from its own records. Names and dates
+  mean nothing, and branches don't merge: a merge is recorded as copies.
+- A release goes on the end of its branch, or starts a new one. It can be removed until a release,
+  a record or a client names it.
+- A change has at most one record for each release. `shipped` and `copied` count alike, so a copy may
+  be recorded before its original. An edit that leaves a reversal with nothing to reverse gets 409.
+- Changes aren't deleted. One that has no records is in nobody's notes.
+- A post with no modules concerns every client. Lost features are listed as lost fixes are.
+- Any release may be the target, even the installed one or an earlier one.
+- A reversal's action is required of everyone who upgrades through it, even if they never had the
+  change, or already met a similar reversal on their own branch.
+- Entries are in the order that their changes were posted. An entry's actions are in release order.
+- An acknowledgment covers all of an entry's actions, for the whole client. An entry with no actions
+  can't be acknowledged. Acknowledging again keeps the first name and time.
+- Changing the installed release or the modules treats acknowledgments as changing the target does.
+  Those that are dropped don't come back. One that an engineer's edit voided counts again if the
+  entry goes back to exactly what was acknowledged.
+- A client faces a change while it has an entry for it, of any status. It can only ask about those,
+  and always sees its own questions. Engineers see who asked.
+- Clients see the newest question first, and engineers the oldest. A new answer replaces the last.
+- Anyone may sign up, but sees nothing until they're appointed by their account's id. Accounts can't
+  be removed or given a new password, so a lost one is dismissed and replaced.
+- Names of releases, branches and modules are up to 64 of `a-z 0-9 . - _`. A title or a client's name
+  may have 200 bytes, a post's body 10,000, an action 2,000, and a question or an answer 4,000.
+- The service holds 1,000 modules, 10,000 releases and 50,000 changes, and answers 507 past those. A
+  change may have 100 records, and a client 1,000 administrators and 10,000 questions (409).
