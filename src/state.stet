@@ -55,11 +55,13 @@ pub ClientIndexes is store.Indexes<Text, Private<Client>> {
 // Its key, which is a client's id and a member's, says all that there is to say.
 pub data Administrator {}
 
-pub data AdministratorIndexes { member: store.Index<Text> }
+pub data ByMember { member: store.Index<Text> }
 
-pub AdministratorIndexes is store.Indexes<(Text, Text), Administrator> {
+pub ByMember is store.Indexes<(Text, Text), Administrator> {
   fn add_keys(edit self, key: (Text, Text), _row: Administrator) { @member.add(key.1) }
 }
+
+pub type Administrators = store.Table<(Text, Text), Administrator, store.InMemory, ByMember>
 
 // `version` is that of the entry which was acknowledged, and `by` is a member's id.
 pub data Acknowledgment { version: Text, by: Text, at: Moment }
@@ -82,10 +84,7 @@ pub type State {
     store.Table.new(max_rows: 10_000),
   pub changes: Changes = store.Table.new(max_rows: 50_000),
   pub clients: store.Table<Text, Private<Client>, store.InMemory, ClientIndexes> = store.Table(),
-  pub administrators: store.Table<(
-    Text,
-    Text,
-  ), Administrator, store.InMemory, AdministratorIndexes> = store.Table(),
+  pub administrators: Administrators = store.Table(),
 
   // By client and change.
   pub acknowledgments: store.Table<(Text, Text), Private<Acknowledgment>> = store.Table(),
