@@ -6,7 +6,8 @@ import server/private_rows { Private }
 import server/verbs { Verbs }
 import ./access { Viewer }
 import ./entries { Entry, Plan }
-import ./state { Acknowledgment, Changes, database, State }
+import ./forecasts { Forecast, is_unchanged }
+import ./state { Acknowledgment, database, State }
 
 pub fn add_routes(edit router: http.Router<Text>) {
   router.write("PUT /clients/:client/notes/:change/acknowledgment", acknowledge)
@@ -21,14 +22,15 @@ pub fn receipt(state: State, viewer: Viewer, change: Str, entry: Entry) -> Recei
   if saved.version == entry.version() { Receipt { by: saved.by, at: saved.at } } else { none }
 }
 
-// Whether the change has an entry under both plans, and they're identical.
-fn is_unchanged(changes: Changes, id: Str, before: Plan, after: Plan) -> Bool {
-  change = changes.get(id) else return false
-  before.entry(change) is some(entry) and after.entry(change) == entry
-}
-
-// Removes the others for good, so going back to an earlier target doesn't bring them back.
-pub fn keep_identical(edit state: State, client: Str, before: Plan, after: Plan) {
+// Removes the others for good, so going back to an earlier target doesn't bring them back. The
+// forecast only saves time, and one that's missing or out of date gives the same result.
+pub fn keep_identical(
+  edit state: State,
+  client: Str,
+  before: Plan,
+  after: Plan,
+  forecast: Forecast?,
+) {
   claim every key: (Text, Text) {
     if key.0 != client or is_unchanged(state.changes, key.1, before, after) {
       state.acknowledgments.row(key) == (old state).acknowledgments.row(key)
@@ -38,7 +40,12 @@ pub fn keep_identical(edit state: State, client: Str, before: Plan, after: Plan)
   }
 
   keys = state.acknowledgments.all().under(client).keys()
-  stale = keys.filter(key => not is_unchanged(state.changes, key.1, before, after))
+  stale = if forecast is some(known) and known.is_for(before, after) {
+    keys.filter(key => not known.is_unchanged(state.changes, key.1))
+  } else {
+    keys.filter(key => not is_unchanged(state.changes, key.1, before, after))
+  }
+
   for done, key in stale {
     invariant identical(state.changes, (old state).changes)
     invariant every other: (Text, Text) {

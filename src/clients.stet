@@ -7,6 +7,7 @@ import server/private_rows { Private }
 import server/verbs { Verbs }
 import ./access
 import ./acknowledgments
+import ./forecasts { Forecast }
 import ./modules
 import ./names { Title }
 import ./paging { Page, Wanted }
@@ -62,16 +63,34 @@ fn change_upgrade(
   client: Str,
   patch: Patch<Upgrade>,
 ) -> Response {
+  snapshot = database.state()
+  forecast = request.compute(() => {
+    // The write makes the same checks, and it decides whether the request is refused.
+    foresee(snapshot, caller, client, patch) catch _ { none }
+  })
+
   database.write(request, caller, (state, tx) => {
     viewer = access.administrator_for(state, tx, client)
     var row = viewer.client(state)
     before = state.plan(row.upgrade)
     row.upgrade = patch.applied_to(row.upgrade)
     require_known(state, row.upgrade)
-    acknowledgments.keep_identical(edit state, client, before, state.plan(row.upgrade))
+    acknowledgments.keep_identical(edit state, client, before, state.plan(row.upgrade), forecast)
     state.clients.put(client, Private(client, row))
     http.json_of(200, view(client, row))
   })
+}
+
+fn foresee(
+  snapshot: Frozen<State>,
+  caller: SignedIn<Text>,
+  client: Str,
+  patch: Patch<Upgrade>,
+) -> Forecast? {
+  current = access.viewer_for(snapshot, caller, client).client(snapshot).upgrade
+  wanted = patch.applied_to(current)
+  require_known(snapshot, wanted)
+  Forecast(snapshot, client, before: snapshot.plan(current), after: snapshot.plan(wanted))
 }
 
 fn require_known(state: State, upgrade: Upgrade) {

@@ -1,0 +1,67 @@
+#!/usr/bin/env python3
+"""Changes the target of a client who has acknowledged 50,000 entries, each of them as large as the
+limits allow: 100 records, 50 leftover actions and 1,000 modules, of which the client uses the last.
+
+Start it as you would largest.py. It needs about 12 GB of memory, and as much disk.
+"""
+import sys
+import time
+from concurrent.futures import ThreadPoolExecutor
+from pathlib import Path
+
+sys.path.insert(0, str(Path(__file__).resolve().parent.parent / "test"))
+from run import OWNER, Caller, add_catalog, in_parallel, longest_history, post, running_server, timed
+
+CHANGE_COUNT = 50_000
+
+with running_server():
+    owner = Caller().call("POST", "/login", OWNER)
+    ann = Caller().call("POST", "/join", {"name": "ann", "password": "ann's password"})
+    modules = add_catalog(owner, release_count=102)
+    upgrade = {"name": "Acme", "installed": "r0", "target": "r100", "modules": modules[-1:]}
+    client = "/clients/" + Caller(owner).call("POST", "/clients", upgrade, 201)["id"]
+    Caller(owner).call("PUT", f"{client}/administrators/{ann['id']}", status=204)
+
+    with timed("post the changes"):
+        heavy = post(modules, longest_history(101))  # Its records are in r1 to r100.
+        in_parallel(
+            owner,
+            range(CHANGE_COUNT - 1),
+            lambda caller, _: caller.call("POST", "/changes", heavy, 201),
+        )
+    # The last one has room for another record.
+    Caller(owner).call("POST", "/changes", post(modules, longest_history(101)[:-2]), 201)
+
+    with timed("read every page of the notes"):
+        versions = {each["change"]: each["version"] for each in Caller(ann).pages(f"{client}/notes")}
+    assert len(versions) == CHANGE_COUNT
+    first, *_, last = versions
+
+    def acknowledge(caller, change):
+        caller.call("PUT", f"{client}/notes/{change}/acknowledgment", {"version": versions[change]})
+
+    def is_acknowledged(change):
+        return Caller(ann).call("GET", f"{client}/notes/{change}")["acknowledged"] is not None
+
+    with timed("acknowledge every entry"):
+        in_parallel(ann, list(versions), acknowledge)
+
+    with timed("change the target while an engineer edits a change"), ThreadPoolExecutor() as pool:
+        moving = pool.submit(Caller(ann).call, "PATCH", client, {"target": "r101"})
+        time.sleep(0.5)
+        Caller(owner).call("PUT", f"/changes/{last}/history/r101", {"event": "shipped"})
+        assert not moving.done(), "the edit had to wait for the change of target"
+        moving.result()
+
+    with timed("find the one entry that's left to acknowledge"):
+        [entry] = Caller(ann).call("GET", f"{client}/notes?unacknowledged=true")["items"]
+    assert entry["change"] == last
+
+    # The acknowledgment is gone for good, though the entry goes back to what was acknowledged.
+    Caller(owner).call("DELETE", f"/changes/{last}/history/r101")
+    assert is_acknowledged(first) and not is_acknowledged(last)
+
+    with timed("change the target, and drop every acknowledgment"):
+        Caller(ann).call("PATCH", client, {"target": "r98"})
+    Caller(ann).call("PATCH", client, {"target": "r101"})
+    assert not is_acknowledged(first)
