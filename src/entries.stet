@@ -2,7 +2,9 @@
 import codec
 import json { Json }
 import sha256
-import ./history { Impact, Journey, Status, has_change, leaves_action }
+import ./history {
+  Impact, Journey, Record, Status, has_change, is_cause, is_no_later, leaves_action,
+}
 import ./posts { Change, Kind, Post }
 
 // All that decides a client's notes, apart from the changes themselves.
@@ -30,6 +32,26 @@ pub spec fn concerns(plan: Plan, post: Post) -> Bool {
   post.modules.size == 0 or any name in post.modules { plan.modules.has(name) }
 }
 
+spec fn shows_post(entry: Entry, post: Post) -> Bool {
+  entry.kind == post.kind
+    and entry.title == post.title
+    and entry.body == post.body
+    and entry.modules == post.modules
+}
+
+// A change's own action is only for those who gain it.
+spec fn is_own_action(post: Post, entry: Entry, action: Action) -> Bool {
+  entry.status is :new and entry.release == action.release and post.action == action.text
+}
+
+spec fn is_leftover(journey: Journey, history: [Record], action: Action) -> Bool {
+  any record in history {
+    leaves_action(journey, record)
+      and record.release == action.release
+      and record.action == action.text
+  }
+}
+
 // Returns none unless the client faces this change.
 pub fn Plan.impact(self, change: Change) -> Impact? {
   modules = change.post.modules
@@ -51,13 +73,39 @@ pub fn Plan.entry(self, change: Change) -> Entry? {
   claim if result is some(entry) {
     every record in change.history {
       if leaves_action(@journey, record) {
-        entry.actions.any(action => record.action == action.text)
+        entry.actions.any(
+          action => record.release == action.release and record.action == action.text
+        )
       }
     }
   }
 
   claim if result is some(entry) and entry.status is :new and change.post.action is some(text) {
     entry.actions.any(action => action.text == text)
+  }
+
+  // Nothing else is asked of the client, and nothing is asked twice.
+  claim if result is some(entry) {
+    every action in entry.actions {
+      is_own_action(change.post, entry, action) or is_leftover(@journey, change.history, action)
+    }
+  }
+
+  claim if result is some(entry) {
+    entry.actions.size
+      == change.history.count(record => leaves_action(@journey, record))
+        + (if entry.status is :new and change.post.action is not none { 1 } else { 0 })
+  }
+
+  claim if result is some(entry) {
+    every i in 1..entry.actions.size {
+      is_no_later(@journey.target, entry.actions[i - 1].release, entry.actions[i].release)
+    }
+  }
+
+  claim if result is some(entry) {
+    shows_post(entry, change.post)
+      and is_cause(@journey.target, change.history, entry.status, entry.release)
   }
 
   impact = try @impact(change)

@@ -45,6 +45,42 @@ pub spec fn leaves_action(journey: Journey, record: Record) -> Bool {
     and not journey.installed.depths.has(record.release)
 }
 
+pub spec fn is_no_later(line: Lineage, first: Str, second: Str) -> Bool {
+  line.depths.get(first) is some(a) and line.depths.get(second) is some(b) and a <= b
+}
+
+// Whether the release has had the change ever since this record, and didn't just before it.
+pub spec fn is_arrival(line: Lineage, history: [Record], record: Record) -> Bool {
+  is_standing(line, history, record) and every other in history {
+    if is_standing(line, history, other) { is_no_later(line, record.release, other.release) }
+  }
+}
+
+spec fn is_reversal_in(line: Lineage, record: Record) -> Bool {
+  record.event is :reversed and line.depths.has(record.release)
+}
+
+spec fn is_last_reversal(line: Lineage, history: [Record], record: Record) -> Bool {
+  is_reversal_in(line, record) and every other in history {
+    if is_reversal_in(line, other) { is_no_later(line, other.release, record.release) }
+  }
+}
+
+// Whether this is the release that an entry with this status should name.
+pub spec fn is_cause(target: Lineage, history: [Record], status: Status, release: Text?) -> Bool {
+  match (status, release) {
+    (:new, some(name)) => any record in history {
+      record.release == name and is_arrival(target, history, record)
+    }
+    (:new, none) => false
+    (:lost, some(name)) => any record in history {
+      record.release == name and is_last_reversal(target, history, record)
+    }
+    (:lost, none) => every record in history { not target.depths.has(record.release) }
+    (:action_only, _) => release is none
+  }
+}
+
 pub fn Lineage.has(self, record: Record) -> Bool { @depths.has(record.release) }
 
 fn Lineage.depth(self, record: Record) -> Int {
@@ -59,7 +95,7 @@ fn Lineage.last_reversal(self, history: [Record]) -> Record? {
 // Returns the record since which the release has had the change, or none if it doesn't have it.
 pub fn Lineage.arrival(self, history: [Record]) -> Record? {
   claim (result is not none) == has_change(self, history)
-  claim if result is some(record) { history.has(record) and is_standing(self, history, record) }
+  claim if result is some(record) { history.has(record) and is_arrival(self, history, record) }
 
   reversal = @last_reversal(history)
   standing = history.filter(record => {
@@ -77,6 +113,10 @@ fn Journey.leftovers(self, history: [Record]) -> List<Record> {
   }
 
   claim every record in result { history.has(record) and leaves_action(self, record) }
+  claim result.size == history.count(record => leaves_action(self, record))
+  claim every i in 1..result.size {
+    is_no_later(@target, result[i - 1].release, result[i].release)
+  }
 
   crossed = history.filter(record => @target.has(record) and not @installed.has(record))
   crossed
@@ -95,6 +135,8 @@ pub fn Journey.impact(self, history: [Record]) -> Impact? {
   claim if result is some(impact) {
     every record in history { impact.leftovers.has(record) == leaves_action(self, record) }
   }
+
+  claim if result is some(impact) { is_cause(@target, history, impact.status, impact.release) }
 
   leftovers = @leftovers(history)
   match (@installed.arrival(history), @target.arrival(history)) {
