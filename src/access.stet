@@ -6,7 +6,9 @@ import server/http { SignedIn, Staff }
 import server/private_rows { Private, Reader }
 import server/saved_state { Tx }
 import ./entries { Entry, Plan }
+import ./plans
 import ./state { Acknowledgment, Client, engineer_role, owner_role, Question, State }
+import ./terms { entry_of, plan_of }
 
 pub fn require_owner(caller: Staff<Text>) {
   if caller.role < owner_role { fail error.forbidden("only the owner may do that") }
@@ -15,12 +17,15 @@ pub fn require_owner(caller: Staff<Text>) {
 // The right to see one client's rows.
 pub check Viewer { reader: Reader }
 
+pub spec fn may_view(state: State, caller: SignedIn<Text>, client: Str) -> Bool {
+  state.clients.has(client)
+    and (caller.role >= engineer_role or state.administrators.has((client, caller.id)))
+}
+
 // Someone else's client gets 404, as if it didn't exist.
 pub fn viewer_for(state: State, caller: SignedIn<Text>, client: Str) -> Viewer {
-  claim if succeeds {
-    result.reader.owner == client
-      and (caller.role >= engineer_role or state.administrators.has((client, caller.id)))
-  }
+  claim succeeds == may_view(state, caller, client)
+  claim if succeeds { result.reader.owner == client }
 
   is_allowed = caller.role >= engineer_role or state.administrators.has((client, caller.id))
   if not is_allowed or not state.clients.has(client) { fail error.not_found() }
@@ -29,9 +34,8 @@ pub fn viewer_for(state: State, caller: SignedIn<Text>, client: Str) -> Viewer {
 
 // For a change that's made in the client's name.
 pub fn administrator_for(state: State, tx: Tx, client: Str) -> Viewer {
-  claim if succeeds {
-    result.reader.owner == client and state.administrators.has((client, tx.user_id))
-  }
+  claim succeeds == state.administrators.has((client, tx.user_id))
+  claim if succeeds { result.reader.owner == client }
 
   if state.administrators.has((client, tx.user_id)) {
     return Viewer { reader: private_rows.read_as(client) }
@@ -47,10 +51,27 @@ pub fn Viewer.client(self, state: State) -> Client {
   @open(state.clients.get(@client_id()) else panic("a viewer's client was removed"))
 }
 
+// One client's notes. Only `Viewer.notebook` makes one, so its plan is always that client's own.
+pub type Notebook {
+  pub readonly state: read State,
+  pub readonly viewer: read Viewer,
+  pub readonly plan: Plan,
+}
+  claim identical(plan_of(@state, @viewer.client_id()), some(@plan))
+
+pub fn Viewer.notebook(self, state: State) -> Notebook {
+  Notebook { state, viewer: self, plan: plans.plan_for(state.releases, @client(state).upgrade) }
+}
+
 // Fails with 404 unless the change is in the client's notes.
 pub fn Viewer.entry(self, state: State, change: Str) -> Entry {
-  plan = state.plan(@client(state).upgrade)
-  error.found(plan.entry(error.found(state.changes.get(change))))
+  claim if succeeds {
+    entry_of(state, @client_id(), change) == result
+  } else {
+    entry_of(state, @client_id(), change) is none
+  }
+
+  error.found(@notebook(state).plan.entry(error.found(state.changes.get(change))))
 }
 
 pub fn Viewer.acknowledgment(self, state: State, change: Str) -> Acknowledgment? {

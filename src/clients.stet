@@ -11,6 +11,7 @@ import ./forecasts { Forecast }
 import ./modules
 import ./names { Title }
 import ./paging { Page, Wanted }
+import ./plans { plan_for }
 import ./state { Client, database, State, Upgrade }
 
 pub fn add_routes(edit router: http.Router<Text>) {
@@ -72,10 +73,16 @@ fn change_upgrade(
   database.write(request, caller, (state, tx) => {
     viewer = access.administrator_for(state, tx, client)
     var row = viewer.client(state)
-    before = state.plan(row.upgrade)
+    before = plan_for(state.releases, row.upgrade)
     row.upgrade = patch.applied_to(row.upgrade)
     require_known(state, row.upgrade)
-    acknowledgments.keep_identical(edit state, client, before, state.plan(row.upgrade), forecast)
+    acknowledgments.keep_identical(
+      edit state,
+      client,
+      before,
+      plan_for(state.releases, row.upgrade),
+      forecast,
+    )
     state.clients.put(client, Private(client, row))
     http.json_of(200, view(client, row))
   })
@@ -90,7 +97,12 @@ fn foresee(
   current = access.viewer_for(snapshot, caller, client).client(snapshot).upgrade
   wanted = patch.applied_to(current)
   require_known(snapshot, wanted)
-  Forecast(snapshot, client, before: snapshot.plan(current), after: snapshot.plan(wanted))
+  Forecast(
+    snapshot,
+    client,
+    before: plan_for(snapshot.releases, current),
+    after: plan_for(snapshot.releases, wanted),
+  )
 }
 
 fn require_known(state: State, upgrade: Upgrade) {

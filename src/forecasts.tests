@@ -2,6 +2,7 @@ import server/private_rows { Private }
 import ./acknowledgments
 import ./history { Record }
 import ./names { Name }
+import ./plans
 import ./posts { Change, Post }
 import ./state { Acknowledgment, Release, Upgrade }
 
@@ -28,7 +29,7 @@ fn example() -> State {
 }
 
 fn aiming_at(target: Name) -> Plan {
-  example().plan(Upgrade { installed: "1.0", target, modules: [] })
+  plans.plan_for(example().releases, Upgrade { installed: "1.0", target, modules: [] })
 }
 
 // Forecasts a move from 1.2 to 1.1, and then makes the move that's given, in this later state.

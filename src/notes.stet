@@ -3,12 +3,14 @@ import format { Flat }
 import json { Json }
 import server/http { Request, SignedIn }
 import server/verbs { Verbs }
-import ./access
+import ./access { may_view, Notebook }
 import ./acknowledgments { Receipt }
 import ./entries { Entry }
 import ./history { Status }
 import ./paging { PageSize }
-import ./state { database }
+import ./posts { Change }
+import ./state { database, State, Upgrade }
+import ./terms { entry_of, upgrade_of }
 
 pub fn add_routes(edit router: http.Router<Text>) {
   router.read("GET /clients/:client/notes", list)
@@ -35,31 +37,60 @@ data Wanted is http.Query {
 }
 
 fn list(caller: SignedIn<Text>, request: Request, client: Str, wanted: Wanted) -> Notes {
-  database.read(request, state => {
-    viewer = access.viewer_for(state, caller, client)
-    upgrade = viewer.client(state).upgrade
-    plan = state.plan(upgrade)
-    page = state.changes.all().page(wanted.from, wanted.limit, (id, change) => {
-      entry = try plan.entry(change)
-      if wanted.status is some(status) and status != entry.status { return none }
-      receipt = acknowledgments.receipt(state, viewer, id, entry)
-      if wanted.unacknowledged and (entry.actions.is_empty() or receipt is not none) { return none }
-      view(id, entry, receipt)
-    })
-
-    Notes {
-      installed: upgrade.installed,
-      target: upgrade.target,
-      items: page.items,
-      next: page.next,
-    }
-  })
+  database.read(request, state => page_of_notes(state, caller, client, wanted))
 }
 
 fn show(caller: SignedIn<Text>, request: Request, client: Str, change: Str) -> EntryView {
-  database.read(request, state => {
-    viewer = access.viewer_for(state, caller, client)
-    entry = viewer.entry(state, change)
-    view(change, entry, acknowledgments.receipt(state, viewer, change, entry))
-  })
+  database.read(request, state => one_entry(state, caller, client, change))
+}
+
+fn page_of_notes(state: State, caller: SignedIn<Text>, client: Str, wanted: Wanted) -> Notes {
+  claim if succeeds {
+    upgrade_of(state, client) is some(upgrade)
+      and result.installed == upgrade.installed
+      and result.target == upgrade.target
+  }
+
+  viewer = access.viewer_for(state, caller, client)
+  notebook = viewer.notebook(state)
+  page = state.changes.all()
+    .page(wanted.from, wanted.limit, (id, change) => { listed(notebook, wanted, id, change) })
+
+  Upgrade { installed, target, .. } = viewer.client(state).upgrade
+  Notes { installed, target, items: page.items, next: page.next }
+}
+
+// Whether the item is the client's own entry for this change.
+spec fn is_right(state: State, client: Str, change: Str, item: EntryView) -> Bool {
+  item.change == change
+    and entry_of(state, client, change) == item.entry.value
+    and item.version == item.entry.value.version()
+}
+
+// Returns none to leave the change off the page.
+fn listed(notebook: Notebook, wanted: Wanted, id: Str, change: Change) -> EntryView? {
+  spec client = notebook.viewer.client_id()
+  spec is_stored = notebook.state.changes.row(id) == change
+  claim if is_stored and result is some(item) { is_right(notebook.state, client, id, item) }
+  claim if is_stored and not wanted.unacknowledged {
+    (result is not none)
+      == (entry_of(notebook.state, client, id) is some(entry)
+        and (if wanted.status is some(status) { status == entry.status }))
+  }
+
+  entry = try notebook.plan.entry(change)
+  if wanted.status is some(status) and status != entry.status { return none }
+  receipt = acknowledgments.receipt(notebook.state, notebook.viewer, id, entry)
+  if wanted.unacknowledged and (entry.actions.is_empty() or receipt is not none) { return none }
+  view(id, entry, receipt)
+}
+
+fn one_entry(state: State, caller: SignedIn<Text>, client: Str, change: Str) -> EntryView {
+  claim if succeeds { is_right(state, client, change, result) }
+  claim succeeds
+    == (may_view(state, caller, client) and entry_of(state, client, change) is not none)
+
+  viewer = access.viewer_for(state, caller, client)
+  entry = viewer.entry(state, change)
+  view(change, entry, acknowledgments.receipt(state, viewer, change, entry))
 }

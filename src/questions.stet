@@ -24,7 +24,7 @@ fn list(
 ) -> Page<SharedQuestion> {
   database.read(request, state => {
     viewer = access.viewer_for(state, caller, client)
-    plan = state.plan(viewer.client(state).upgrade)
+    plan = viewer.notebook(state).plan
     Page.of(state.questions.all().reversed().page(wanted.from, wanted.limit, (id, stored) => {
       viewer.read_question(state, plan, id, stored)
     }))
@@ -41,7 +41,7 @@ fn list_for_entry(
   database.read(request, state => {
     viewer = access.viewer_for(state, caller, client)
     _ = viewer.entry(state, change)
-    plan = state.plan(viewer.client(state).upgrade)
+    plan = viewer.notebook(state).plan
     rows = state.questions.all_with_key(it => it.change, change).reversed()
     Page.of(rows.page(wanted.from, wanted.limit, (id, stored) => {
       viewer.read_question(state, plan, id, stored)

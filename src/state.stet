@@ -3,9 +3,9 @@ import json { Json }
 import server/private_rows { Private }
 import server/saved_state { Tx }
 import server/store
-import ./entries { Plan }
-import ./history { Journey, Lineage, Record }
+import ./history { Record }
 import ./names { Name }
+import ./plans
 import ./posts { Change, Modules }
 
 // The roles of the vendor's staff. The owner is an engineer too, and everyone else has role 0.
@@ -26,6 +26,8 @@ pub ReleaseIndexes is store.Indexes<Name, Release> {
     if release.follows is some(parent) { @follows.add(parent) }
   }
 }
+
+pub type Releases = store.Table<Name, Release, store.InMemory, ReleaseIndexes>
 
 pub data ChangeIndexes { release: store.Index<Text> }
 
@@ -80,8 +82,7 @@ pub QuestionIndexes is store.Indexes<Text, Private<Question>> {
 // A `Private` row's owner is its client's id.
 pub type State {
   pub modules: store.Table<Name, Module> = store.Table.new(max_rows: 1_000),
-  pub releases: store.Table<Name, Release, store.InMemory, ReleaseIndexes> =
-    store.Table.new(max_rows: 10_000),
+  pub releases: Releases = store.Table.new(max_rows: 10_000),
   pub changes: Changes = store.Table.new(max_rows: 50_000),
   pub clients: store.Table<Text, Private<Client>, store.InMemory, ClientIndexes> = store.Table(),
   pub administrators: Administrators = store.Table(),
@@ -96,44 +97,6 @@ pub type State {
 pub State is store.Tables
 
 pub const database = saved_state.Database<State>.new()
-
-// Whether a release in `depths` follows this one.
-spec fn State.is_followed(self, depths: Map<Name, Int>, name: Name) -> Bool {
-  any child, _ in depths { @releases.row(child)?.follows == name }
-}
-
-pub fn State.lineage(self, release: Name) -> Lineage {
-  // It has the release, whatever one of its releases follows, and nothing else.
-  claim result.depths.has(release)
-  claim every name, depth in result.depths {
-    @releases.row(name) is some(row)
-      and row.depth == depth
-      and (if row.follows is some(parent) { result.depths.has(parent) })
-  }
-
-  claim every name, _ in result.depths { name == release or @is_followed(result.depths, name) }
-
-  var depths = Map<Name, Int>(), next = release
-  loop {
-    invariant next == release or (depths.has(release) and @is_followed(depths, next))
-    invariant every name, depth in depths {
-      @releases.row(name) is some(row)
-        and row.depth == depth
-        and (if row.follows is some(parent) { parent == next or depths.has(parent) })
-    }
-
-    invariant every name, _ in depths { name == release or @is_followed(depths, name) }
-
-    current = @releases.get(next) else panic("a release that's in use was removed")
-    depths[next] = current.depth
-    next = current.follows else return Lineage { depths }
-  }
-}
-
-pub fn State.plan(self, upgrade: Upgrade) -> Plan {
-  journey = Journey { installed: @lineage(upgrade.installed), target: @lineage(upgrade.target) }
-  Plan { journey, modules: Set.of(upgrade.modules) }
-}
 
 pub State is saved_state.Stored {
   keeps_members = true
@@ -226,7 +189,7 @@ fn history_rules(before: State, after: State, edit tx: Tx) {
 
 fn State.had_change_before(self, record: Record, history: [Record]) -> Bool {
   parent = @releases.get(record.release)?.follows else return false
-  @lineage(parent).arrival(history) is not none
+  plans.lineage(@releases, parent).arrival(history) is not none
 }
 
 fn question_rules(before: State, after: State, edit tx: Tx) {
