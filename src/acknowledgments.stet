@@ -5,8 +5,9 @@ import server/http { Request, Response, SignedIn }
 import server/private_rows { Private }
 import server/verbs { Verbs }
 import ./access { Viewer }
-import ./entries { Entry, Plan }
+import ./entries { Entry }
 import ./forecasts { Forecast, is_unchanged }
+import ./plans { Outline }
 import ./state { Acknowledgment, database, State }
 
 pub fn add_routes(edit router: http.Router<Text>) {
@@ -27,23 +28,29 @@ pub fn receipt(state: State, viewer: Viewer, change: Str, entry: Entry) -> Recei
 pub fn keep_identical(
   edit state: State,
   client: Str,
-  before: Plan,
-  after: Plan,
+  before: Outline,
+  after: Outline,
   forecast: Forecast?,
 ) {
   claim every key: (Text, Text) {
-    if key.0 != client or is_unchanged(state.changes, key.1, before, after) {
+    if key.0 != client or is_unchanged(state.changes, key.1, before.plan(), after.plan()) {
       state.acknowledgments.row(key) == (old state).acknowledgments.row(key)
     } else {
       state.acknowledgments.row(key) is none
     }
   }
 
+  (old_plan, new_plan) = ((copy before).plan(), (copy after).plan())
   keys = state.acknowledgments.all().under(client).keys()
-  stale = if forecast is some(known) and known.is_for(before, after) {
-    keys.filter(key => not known.is_unchanged(state.changes, key.1))
+
+  // The forecast is for another move if someone changed the upgrade in the meantime.
+  stale = if forecast is some(known) and known.before == before and known.after == after {
+    keys.filter(
+      key => not (known.verdict(state.changes, key.1)
+        else is_unchanged(state.changes, key.1, old_plan, new_plan))
+    )
   } else {
-    keys.filter(key => not is_unchanged(state.changes, key.1, before, after))
+    keys.filter(key => not is_unchanged(state.changes, key.1, old_plan, new_plan))
   }
 
   for done, key in stale {

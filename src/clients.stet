@@ -5,14 +5,15 @@ import json { Json }
 import server/http { Created, Patch, Reply, Request, Response, SignedIn, Staff }
 import server/private_rows { Private }
 import server/verbs { Verbs }
-import ./access
+import ./access { Viewer }
 import ./acknowledgments
 import ./forecasts { Forecast }
 import ./modules
 import ./names { Title }
 import ./paging { Page, Wanted }
-import ./plans { plan_for }
+import ./plans { outline }
 import ./state { Client, database, State, Upgrade }
+import ./terms { is_identical, plan_of, upgrade_of }
 
 pub fn add_routes(edit router: http.Router<Text>) {
   router.read("GET /clients", list)
@@ -73,19 +74,45 @@ fn change_upgrade(
   database.write(request, caller, (state, tx) => {
     viewer = access.administrator_for(state, tx, client)
     var row = viewer.client(state)
-    before = plan_for(state.releases, row.upgrade)
     row.upgrade = patch.applied_to(row.upgrade)
     require_known(state, row.upgrade)
-    acknowledgments.keep_identical(
-      edit state,
-      client,
-      before,
-      plan_for(state.releases, row.upgrade),
-      forecast,
-    )
-    state.clients.put(client, Private(client, row))
+    save_client(edit state, viewer, row, forecast)
     http.json_of(200, view(client, row))
   })
+}
+
+// Keeps the acknowledgments of the entries that stay identical, and no others.
+fn save_client(edit state: State, viewer: Viewer, row: Client, forecast: Forecast?) {
+  spec id = viewer.client_id()
+  claim state.clients.differs_only_at((old state).clients, id)
+  claim identical(state, State {
+    ..old state,
+    clients: state.clients,
+    acknowledgments: state.acknowledgments,
+  })
+
+  claim every key: (Text, Text) {
+    if key.0 != id or is_identical(old state, state, id, key.1) {
+      state.acknowledgments.row(key) == (old state).acknowledgments.row(key)
+    } else {
+      state.acknowledgments.row(key) is none
+    }
+  }
+
+  client = viewer.client_id()
+  before = outline(state.releases, viewer.client(state).upgrade)
+  after = outline(state.releases, row.upgrade)
+  acknowledgments.keep_identical(edit state, client, before, after, forecast)
+  state.clients.put(client, Private(client, row))
+  prove identical(plan_of(old state, client), some(before.plan()))
+  prove upgrade_of(state, client) == row.upgrade
+  prove identical(state.releases, (old state).releases)
+    and identical(state.changes, (old state).changes)
+  prove identical(plan_of(state, client), some(after.plan()))
+  prove every change: Text {
+    is_identical(old state, state, client, change)
+      == forecasts.is_unchanged(state.changes, change, before.plan(), after.plan())
+  }
 }
 
 fn foresee(
@@ -100,8 +127,8 @@ fn foresee(
   Forecast(
     snapshot,
     client,
-    before: plan_for(snapshot.releases, current),
-    after: plan_for(snapshot.releases, wanted),
+    before: outline(snapshot.releases, current),
+    after: outline(snapshot.releases, wanted),
   )
 }
 

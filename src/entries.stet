@@ -28,6 +28,15 @@ pub Entry is Json { writes_null = true }
 // Acknowledgments are saved with this hash, so changing an Entry's JSON would void them all.
 pub fn Entry.version(self) -> Text { codec.hex(sha256.sha256(json.encode(self))) }
 
+// Two different entries only share a version if two different texts share a SHA-256 hash.
+pub proof fn version_tells_entries_apart(a: Entry, b: Entry) {
+  claim if a != b and a.version() == b.version() {
+    json.try_decode<Entry>(json.encode(a)) == a
+      and json.encode(a) != json.encode(b)
+      and codec.hex(sha256.sha256(json.encode(a))) == codec.hex(sha256.sha256(json.encode(b)))
+  }
+}
+
 pub spec fn concerns(plan: Plan, post: Post) -> Bool {
   post.modules.size == 0 or any name in post.modules { plan.modules.has(name) }
 }

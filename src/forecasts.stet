@@ -2,6 +2,7 @@
 // for the largest notes, which is longer than the store allows a write. So it's done beforehand on
 // a snapshot, and the write only repeats it for the changes that were edited or acknowledged since.
 import ./entries { Plan }
+import ./plans { Outline }
 import ./state { Changes, State }
 
 // Whether the change has an entry under both plans, and they're identical.
@@ -12,52 +13,37 @@ pub fn is_unchanged(changes: Changes, id: Str, before: Plan, after: Plan) -> Boo
 
 pub type Forecast {
   snapshot: Frozen<State>,
-  pub readonly before: Plan,
-  pub readonly after: Plan,
+  pub readonly before: Outline,
+  pub readonly after: Outline,
   verdicts: Map<Text, Bool>,  // by change
 }
   claim every id, verdict in @verdicts {
-    verdict == is_unchanged(@snapshot.changes, id, @before, @after)
+    verdict == is_unchanged(@snapshot.changes, id, @before.plan(), @after.plan())
   }
 
 pub fn Forecast.new(
   snapshot: Frozen<State>,
   client: Str,
-  take before: Plan,
-  take after: Plan,
+  take before: Outline,
+  take after: Outline,
 ) -> Forecast {
+  (old_plan, new_plan) = ((copy before).plan(), (copy after).plan())
   var verdicts = Map<Text, Bool>()
   for (_, id) in snapshot.acknowledgments.all().under(client).keys() {
-    verdicts[id] = is_unchanged(snapshot.changes, id, before, after)
+    verdicts[id] = is_unchanged(snapshot.changes, id, old_plan, new_plan)
   }
 
   Forecast { snapshot, before, after, verdicts }
 }
 
-// It isn't if another administrator changed the upgrade in the meantime.
-pub fn Forecast.is_for(self, before: Plan, after: Plan) -> Bool {
-  is_same_plan(@before, before) and is_same_plan(@after, after)
-}
-
-// Unlike `==`, this compares the order too, so a proof can put one plan in the other's place.
-fn is_same_plan(a: Plan, b: Plan) -> Bool {
-  claim result == identical(a, b)
-
-  proof maps_go_by_entries()
-
-  a.journey.installed.depths.entry_list() == b.journey.installed.depths.entry_list()
-    and a.journey.target.depths.entry_list() == b.journey.target.depths.entry_list()
-    and a.modules.keys() == b.modules.keys()
-}
-
-pub fn Forecast.is_unchanged(self, changes: Changes, id: Str) -> Bool {
-  claim result == is_unchanged(changes, id, @before, @after)
-
-  if @verdicts.get(id) is some(verdict) and is_same_row(@snapshot.changes, changes, id) {
-    return verdict
+// Returns none if the change wasn't compared, or has been edited since.
+pub fn Forecast.verdict(self, changes: Changes, id: Str) -> Bool? {
+  claim if result is some(verdict) {
+    verdict == is_unchanged(changes, id, @before.plan(), @after.plan())
   }
 
-  is_unchanged(changes, id, @before, @after)
+  verdict = try @verdicts.get(id)
+  if is_same_row(@snapshot.changes, changes, id) { verdict } else { none }
 }
 
 // This is quick for a row that wasn't edited, since both tables then share its texts.

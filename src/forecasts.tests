@@ -28,8 +28,8 @@ fn example() -> State {
   state
 }
 
-fn aiming_at(target: Name) -> Plan {
-  plans.plan_for(example().releases, Upgrade { installed: "1.0", target, modules: [] })
+fn aiming_at(target: Name) -> Outline {
+  plans.outline(example().releases, Upgrade { installed: "1.0", target, modules: [] })
 }
 
 // Forecasts a move from 1.2 to 1.1, and then makes the move that's given, in this later state.

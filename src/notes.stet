@@ -10,7 +10,7 @@ import ./history { Status }
 import ./paging { PageSize }
 import ./posts { Change }
 import ./state { database, State, Upgrade }
-import ./terms { entry_of, upgrade_of }
+import ./terms { acknowledgment_of, entry_of, is_acknowledged, upgrade_of }
 
 pub fn add_routes(edit router: http.Router<Text>) {
   router.read("GET /clients/:client/notes", list)
@@ -60,11 +60,26 @@ fn page_of_notes(state: State, caller: SignedIn<Text>, client: Str, wanted: Want
   Notes { installed, target, items: page.items, next: page.next }
 }
 
-// Whether the item is the client's own entry for this change.
+// Whether the item is the client's own entry for this change, with a receipt only if it was
+// acknowledged as it reads now.
 spec fn is_right(state: State, client: Str, change: Str, item: EntryView) -> Bool {
   item.change == change
     and entry_of(state, client, change) == item.entry.value
     and item.version == item.entry.value.version()
+    and (item.acknowledged is not none) == is_acknowledged(state, client, change)
+    and if item.acknowledged is some(receipt) {
+      acknowledgment_of(state, client, change) is some(saved)
+        and receipt.by == saved.by
+        and receipt.at == saved.at
+    }
+}
+
+spec fn is_wanted(state: State, client: Str, change: Str, wanted: Wanted) -> Bool {
+  entry_of(state, client, change) is some(entry)
+    and (wanted.status is none or wanted.status == entry.status)
+    and if wanted.unacknowledged {
+      entry.actions.size > 0 and not is_acknowledged(state, client, change)
+    }
 }
 
 // Returns none to leave the change off the page.
@@ -72,10 +87,8 @@ fn listed(notebook: Notebook, wanted: Wanted, id: Str, change: Change) -> EntryV
   spec client = notebook.viewer.client_id()
   spec is_stored = notebook.state.changes.row(id) == change
   claim if is_stored and result is some(item) { is_right(notebook.state, client, id, item) }
-  claim if is_stored and not wanted.unacknowledged {
-    (result is not none)
-      == (entry_of(notebook.state, client, id) is some(entry)
-        and (if wanted.status is some(status) { status == entry.status }))
+  claim if is_stored {
+    (result is not none) == is_wanted(notebook.state, client, id, wanted)
   }
 
   entry = try notebook.plan.entry(change)

@@ -2,6 +2,7 @@
 import ./entries { Plan }
 import ./history { Journey, Lineage }
 import ./names { Name }
+import ./posts { Modules }
 import ./state { Releases, Upgrade }
 
 // Whether a release in `depths` follows this one.
@@ -19,24 +20,66 @@ spec fn is_lineage_of(line: Lineage, releases: Releases, release: Name) -> Bool 
   }
 }
 
+// A release and those that it descends from, each with its depth.
+pub type Ancestry = List<(Name, Int)>
+
+spec fn lists(found: Ancestry, name: Name) -> Bool {
+  any pair in found { pair.0 == name }
+}
+
+spec fn lists_child(found: Ancestry, releases: Releases, name: Name) -> Bool {
+  any pair in found { releases.row(pair.0)?.follows == name }
+}
+
+fn ancestry(releases: Releases, release: Name) -> Ancestry {
+  claim lists(result, release)
+  claim every (name, depth) in result {
+    releases.row(name) is some(row)
+      and row.depth == depth
+      and (if row.follows is some(parent) { lists(result, parent) })
+      and (name == release or lists_child(result, releases, name))
+  }
+
+  var found: Ancestry = [], next = release
+  loop {
+    invariant next == release or (lists(found, release) and lists_child(found, releases, next))
+    invariant every (name, depth) in found {
+      releases.row(name) is some(row)
+        and row.depth == depth
+        and (if row.follows is some(parent) { parent == next or lists(found, parent) })
+    }
+
+    invariant every (name, _) in found { name == release or lists_child(found, releases, name) }
+
+    current = releases.get(next) else panic("a release that's in use was removed")
+    found.push((next, current.depth))
+    next = current.follows else return found
+  }
+}
+
 pub fn lineage(releases: Releases, release: Name) -> Lineage {
   claim is_lineage_of(result, releases, release)
 
-  var depths = Map<Name, Int>(), next = release
-  loop {
-    invariant next == release or (depths.has(release) and is_followed(releases, depths, next))
-    invariant every name, depth in depths {
-      releases.row(name) is some(row)
-        and row.depth == depth
-        and (if row.follows is some(parent) { parent == next or depths.has(parent) })
-    }
+  Lineage { depths: Map.of_pairs(ancestry(releases, release)) }
+}
 
-    invariant every name, _ in depths { name == release or is_followed(releases, depths, name) }
+// All that a plan is made from. Equal outlines give the very same plan, whereas a proof can't put
+// one plan in the place of an equal one, since they hold Maps.
+pub data Outline { installed: Ancestry, target: Ancestry, modules: Modules }
 
-    current = releases.get(next) else panic("a release that's in use was removed")
-    depths[next] = current.depth
-    next = current.follows else return Lineage { depths }
+pub fn outline(releases: Releases, upgrade: Upgrade) -> Outline {
+  installed = ancestry(releases, upgrade.installed)
+  Outline { installed, target: ancestry(releases, upgrade.target), modules: upgrade.modules }
+}
+
+pub fn Outline.plan(take self) -> Plan {
+  Outline { installed, target, modules } = take self
+  journey = Journey {
+    installed: Lineage { depths: Map.of_pairs(installed) },
+    target: Lineage { depths: Map.of_pairs(target) },
   }
+
+  Plan { journey, modules: Set.of(modules) }
 }
 
 pub fn plan_for(releases: Releases, upgrade: Upgrade) -> Plan {
@@ -44,7 +87,5 @@ pub fn plan_for(releases: Releases, upgrade: Upgrade) -> Plan {
   claim is_lineage_of(result.journey.target, releases, upgrade.target)
   claim every name: Name { result.modules.has(name) == upgrade.modules.has(name) }
 
-  installed = lineage(releases, upgrade.installed)
-  target = lineage(releases, upgrade.target)
-  Plan { journey: Journey { installed, target }, modules: Set.of(upgrade.modules) }
+  outline(releases, upgrade).plan()
 }

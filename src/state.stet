@@ -7,6 +7,7 @@ import ./history { Record }
 import ./names { Name }
 import ./plans
 import ./posts { Change, Modules }
+import ./terms { acknowledgment_of, is_acknowledged, is_identical, upgrade_of }
 
 // The roles of the vendor's staff. The owner is an engineer too, and everyone else has role 0.
 pub const engineer_role = 1
@@ -128,6 +129,34 @@ pub State is saved_state.Stored {
     release_rules(before, after, edit tx)
     history_rules(before, after, edit tx)
     question_rules(before, after, edit tx)
+
+    // These are proved of every route, and never run, since they'd compare whole notes.
+    if not tx.skips_proof {
+      proved require every key: (Text, Text) { follows_upgrade(before, after, key) }
+      proved require every key: (Text, Text) { is_given_knowingly(before, after, tx, key) }
+    }
+  }
+}
+
+// A change of upgrade keeps the acknowledgment if the entry is identical, and otherwise removes it.
+spec fn follows_upgrade(before: State, after: State, key: (Text, Text)) -> Bool {
+  (client, change) = key
+  (was, now) =
+    (before.acknowledgments.contents().get(key), after.acknowledgments.contents().get(key))
+  if upgrade_of(before, client) is some(upgrade) and upgrade_of(after, client) != upgrade {
+    if is_identical(before, after, client, change) { now == was } else { now is none }
+  }
+}
+
+// A new acknowledgment is of the entry as it reads now, and names the administrator who gave it.
+spec fn is_given_knowingly(before: State, after: State, tx: Tx, key: (Text, Text)) -> Bool {
+  (client, change) = key
+  (was, now) =
+    (before.acknowledgments.contents().get(key), after.acknowledgments.contents().get(key))
+  if now is not none and now != was {
+    is_acknowledged(after, client, change)
+      and acknowledgment_of(after, client, change)?.by == tx.user_id
+      and before.administrators.has((client, tx.user_id))
   }
 }
 

@@ -1,23 +1,42 @@
 // The terms in which claims speak of a client's own notes. They go straight to the stored rows, and
 // may read any client's, since a spec function never runs.
-import server/private_rows { Private }
+import server/private_rows
 import ./entries { Entry, Plan }
 import ./plans
-import ./state { Releases, State, Upgrade }
+import ./state { Acknowledgment, State, Upgrade }
 
 pub spec fn upgrade_of(state: State, client: Str) -> Upgrade? {
-  stored = try state.clients.row(client)
+  stored = try state.clients.contents().get(client)
   stored.read(private_rows.read_as(stored.owner))?.upgrade
 }
 
-// To a proof, this is none if `plan_for` panics.
-fn known_plan(releases: Releases, upgrade: Upgrade) -> Plan? { plans.plan_for(releases, upgrade) }
-
 pub spec fn plan_of(state: State, client: Str) -> Plan? {
-  known_plan(state.releases, try upgrade_of(state, client))
+  upgrade = try upgrade_of(state, client)
+  if plans.plan_for(state.releases, upgrade) returns _ {
+    plans.plan_for(state.releases, upgrade)
+  } else {
+    none
+  }
 }
 
 // What this client's notes should say of this change.
 pub spec fn entry_of(state: State, client: Str, change: Str) -> Entry? {
-  (try plan_of(state, client)).entry(try state.changes.row(change))
+  (plan, row) = (try plan_of(state, client), try state.changes.contents().get(change))
+  if plan.entry(row) returns _ { plan.entry(row) } else { none }
+}
+
+pub spec fn acknowledgment_of(state: State, client: Str, change: Str) -> Acknowledgment? {
+  stored = try state.acknowledgments.contents().get((client, change))
+  try stored.read(private_rows.read_as(stored.owner))
+}
+
+// Whether the client has acknowledged its entry for this change, as that entry reads now.
+pub spec fn is_acknowledged(state: State, client: Str, change: Str) -> Bool {
+  entry_of(state, client, change) is some(entry)
+    and acknowledgment_of(state, client, change)?.version == entry.version()
+}
+
+// Whether the client has an entry for this change in both states, and they're identical.
+pub spec fn is_identical(before: State, after: State, client: Str, change: Str) -> Bool {
+  entry_of(before, client, change) is some(entry) and entry_of(after, client, change) == entry
 }
