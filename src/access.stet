@@ -8,7 +8,7 @@ import server/saved_state { Tx }
 import ./entries { Entry, Plan }
 import ./plans
 import ./state { Acknowledgment, Client, engineer_role, owner_role, Question, State }
-import ./terms { entry_of, plan_of }
+import ./terms { entry_of, plan_of, row_of }
 
 pub fn require_owner(caller: Staff<Text>) {
   if caller.role < owner_role { fail error.forbidden("only the owner may do that") }
@@ -101,22 +101,21 @@ pub fn share(id: Str, question: Question, is_ours: Bool) -> SharedQuestion {
 
 pub fn Viewer.has_asked(self, stored: Private<Question>) -> Bool { stored.owner == @reader.owner }
 
-// This is the one way for a client to see another's row. `plan` has to be the viewer's own.
-pub fn Viewer.read_question(
-  self,
-  state: State,
-  plan: Plan,
-  id: Str,
-  stored: Private<Question>,
-) -> SharedQuestion? {
-  claim if result is some(shared) and stored.owner != @reader.owner {
-    state.changes.row(shared.change) is some(change) and plan.entry(change) is not none
+// This is the one way for a client to see another's row.
+pub fn Notebook.read_question(self, id: Str, stored: Private<Question>) -> SharedQuestion? {
+  spec client = @viewer.client_id()
+  spec is_own = stored.owner == client
+  claim row_of(stored) is some(asked)
+    and (result is not none) == (is_own or entry_of(@state, client, asked.change) is not none)
+  claim if result is some(shared) {
+    row_of(stored) is some(Question { change, text, at, answer, by: _ })
+      and shared == SharedQuestion { id, change, text, at, answer, is_ours: is_own }
   }
 
   question = stored.read(private_rows.read_as(stored.owner)) else panic("its owner can read a row")
-  change = state.changes.get(question.change) else panic("changes are never removed")
-  is_ours = @has_asked(stored)
-  if is_ours or plan.entry(change) is not none { share(id, question, is_ours) } else { none }
+  change = @state.changes.get(question.change) else panic("changes are never removed")
+  is_ours = @viewer.has_asked(stored)
+  if is_ours or @plan.entry(change) is not none { share(id, question, is_ours) } else { none }
 }
 
 pub fn whole_question(_engineer: Staff<Text>, stored: Private<Question>) -> Question {

@@ -28,7 +28,7 @@ import ./state { database, engineer_role, owner_role }
 claim never uses private_rows.read_as except [
   access.viewer_for,
   access.administrator_for,
-  access.Viewer.read_question,
+  access.Notebook.read_question,
   access.whole_question,
 ]
 

@@ -24,10 +24,10 @@ fn list(
 ) -> Page<SharedQuestion> {
   database.read(request, state => {
     viewer = access.viewer_for(state, caller, client)
-    plan = viewer.notebook(state).plan
-    Page.of(state.questions.all().reversed().page(wanted.from, wanted.limit, (id, stored) => {
-      viewer.read_question(state, plan, id, stored)
-    }))
+    notebook = viewer.notebook(state)
+    Page.of(state.questions.all()
+      .reversed()
+      .page(wanted.from, wanted.limit, (id, stored) => { notebook.read_question(id, stored) }))
   })
 }
 
@@ -41,10 +41,10 @@ fn list_for_entry(
   database.read(request, state => {
     viewer = access.viewer_for(state, caller, client)
     _ = viewer.entry(state, change)
-    plan = viewer.notebook(state).plan
+    notebook = viewer.notebook(state)
     rows = state.questions.all_with_key(it => it.change, change).reversed()
     Page.of(rows.page(wanted.from, wanted.limit, (id, stored) => {
-      viewer.read_question(state, plan, id, stored)
+      notebook.read_question(id, stored)
     }))
   })
 }

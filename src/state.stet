@@ -7,7 +7,7 @@ import ./history { Record }
 import ./names { Name }
 import ./plans
 import ./posts { Change, Modules }
-import ./terms { acknowledgment_of, is_acknowledged, is_identical, upgrade_of }
+import ./terms { acknowledgment_of, entry_of, is_acknowledged, is_identical, row_of, upgrade_of }
 
 // The roles of the vendor's staff. The owner is an engineer too, and everyone else has role 0.
 pub const engineer_role = 1
@@ -134,6 +134,7 @@ pub State is saved_state.Stored {
     if not tx.skips_proof {
       proved require every key: (Text, Text) { follows_upgrade(before, after, key) }
       proved require every key: (Text, Text) { is_given_knowingly(before, after, tx, key) }
+      proved require every id: Text { is_asked_fairly(before, after, id) }
     }
   }
 }
@@ -157,6 +158,19 @@ spec fn is_given_knowingly(before: State, after: State, tx: Tx, key: (Text, Text
     is_acknowledged(after, client, change)
       and acknowledgment_of(after, client, change)?.by == tx.user_id
       and before.administrators.has((client, tx.user_id))
+  }
+}
+
+// A question is about a change that its client faces, and afterward only its answer changes. So it
+// can't be steered to clients who face another change, or be passed off as another client's.
+spec fn is_asked_fairly(before: State, after: State, id: Text) -> Bool {
+  stored = after.questions.contents().get(id) else return true
+  now = row_of(stored) else return false
+  match before.questions.contents().get(id) {
+    none => entry_of(before, stored.owner, now.change) is not none
+    some(earlier) => earlier.owner == stored.owner
+      and row_of(earlier) is some(was)
+      and now == Question { ..was, answer: now.answer }
   }
 }
 

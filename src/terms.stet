@@ -1,15 +1,19 @@
 // The terms in which claims speak of a client's own notes. They go straight to the stored rows, and
 // may read any client's, since a spec function never runs.
-import server/private_rows
+import server/private_rows { Private }
 import ./entries { Entry, Plan }
 import ./plans
 import ./state { Acknowledgment, State, Upgrade }
 
-pub spec fn upgrade_of(state: State, client: Str) -> Upgrade? {
-  stored = try state.clients.contents().get(client)
-  stored.read(private_rows.read_as(stored.owner))?.upgrade
+pub spec fn row_of<T: Copy + Owned>(stored: Private<T>) -> T? {
+  try stored.read(private_rows.read_as(stored.owner))
 }
 
+pub spec fn upgrade_of(state: State, client: Str) -> Upgrade? {
+  row_of(try state.clients.contents().get(client))?.upgrade
+}
+
+// This and `entry_of` are none where the code would panic, so that `State.rules` can use them.
 pub spec fn plan_of(state: State, client: Str) -> Plan? {
   upgrade = try upgrade_of(state, client)
   if plans.plan_for(state.releases, upgrade) returns _ {
@@ -26,8 +30,7 @@ pub spec fn entry_of(state: State, client: Str, change: Str) -> Entry? {
 }
 
 pub spec fn acknowledgment_of(state: State, client: Str, change: Str) -> Acknowledgment? {
-  stored = try state.acknowledgments.contents().get((client, change))
-  try stored.read(private_rows.read_as(stored.owner))
+  row_of(try state.acknowledgments.contents().get((client, change)))
 }
 
 // Whether the client has acknowledged its entry for this change, as that entry reads now.
