@@ -111,10 +111,12 @@ pub State is saved_state.Stored {
     by_engineer = modules.all_changes(before.modules, (_, _, _) => is_engineer)
       and releases.all_changes(before.releases, (_, _, _) => is_engineer)
       and changes.all_changes(before.changes, (_, _, _) => is_engineer)
-    tx.guard_rule("only engineers change the catalog", by_engineer)
+    kept_by_engineer = tx.keeps_rule("only engineers change the catalog", by_engineer)
+    proved require kept_by_engineer
 
     is_appointed = administrators.all_changes(before.administrators, (_, _, _) => is_engineer)
-    tx.guard_rule("only engineers appoint administrators", is_appointed)
+    kept_is_appointed = tx.keeps_rule("only engineers appoint administrators", is_appointed)
+    proved require kept_is_appointed
 
     plans_upgrade = clients.all_changes(before.clients, (id, was, _) => {
       if was is none { is_engineer } else { before.administrators.has((id, tx.user_id)) }
@@ -124,7 +126,9 @@ pub State is saved_state.Stored {
       before.administrators.has((client, tx.user_id))
     })
 
-    tx.guard_rule("only its administrators act for a client", plans_upgrade and acknowledges)
+    kept_by_administrator =
+      tx.keeps_rule("only its administrators act for a client", plans_upgrade and acknowledges)
+    proved require kept_by_administrator
 
     release_rules(before, after, edit tx)
     history_rules(before, after, edit tx)
@@ -180,7 +184,9 @@ fn release_rules(before: State, after: State, edit tx: Tx) {
     was is none and after.is_in_place(release)
   })
 
-  tx.guard_rule("a release is added below the one that it follows, and never moves", is_tree)
+  kept_is_tree =
+    tx.keeps_rule("a release is added below the one that it follows, and never moves", is_tree)
+  proved require kept_is_tree
 
   is_unused = after.releases.all_changes(before.releases, (name, _, now) => {
     now is not none or not after.uses_release(name)
@@ -241,13 +247,15 @@ fn question_rules(before: State, after: State, edit tx: Tx) {
     row => row.owner,
     client => { before.administrators.has((client, tx.user_id)) },
   )
-  tx.guard_rule("only its administrators ask in a client's name", by_asker)
+  kept_by_asker = tx.keeps_rule("only its administrators ask in a client's name", by_asker)
+  proved require kept_by_asker
 
   is_left_alone = after.questions.all_old_rows(before.questions, row => {
     tx.role >= engineer_role or before.administrators.has((row.owner, tx.user_id))
   })
 
-  tx.guard_rule("nobody changes another client's question", is_left_alone)
+  kept_is_left_alone = tx.keeps_rule("nobody changes another client's question", is_left_alone)
+  proved require kept_is_left_alone
 
   within_quota = after.questions.all_new_values(
     before.questions,
