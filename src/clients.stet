@@ -22,13 +22,13 @@ pub fn add_routes(edit router: http.Router<Text>) {
   router.write("PATCH /clients/:client", change_upgrade)
 }
 
-data ClientView is Json { id: Text, name: Text, upgrade: Flat<Upgrade> }
+pub data ClientView is Json { id: Text, name: Text, upgrade: Flat<Upgrade> }
 
 fn view(id: Str, client: Client) -> ClientView {
   ClientView { id, name: client.name, upgrade: Flat { value: client.upgrade } }
 }
 
-fn view_for(state: State, caller: SignedIn<Text>, id: Str) -> ClientView {
+pub fn view_for(state: State, caller: SignedIn<Text>, id: Str) -> ClientView {
   view(id, access.viewer_for(state, caller, id).client(state))
 }
 

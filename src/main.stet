@@ -20,6 +20,7 @@ import ./clients
 import ./engineers
 import ./modules
 import ./notes
+import ./privacy
 import ./questions
 import ./releases
 import ./state { database, engineer_role, owner_role }

@@ -17,7 +17,7 @@ pub fn add_routes(edit router: http.Router<Text>) {
   router.read("GET /clients/:client/notes/:change", show)
 }
 
-data EntryView { change: Text, entry: Flat<Entry>, version: Text, acknowledged: Receipt? }
+pub data EntryView { change: Text, entry: Flat<Entry>, version: Text, acknowledged: Receipt? }
 EntryView is Json { writes_null = true }
 
 fn view(change: Str, entry: Entry, acknowledged: Receipt?) -> EntryView {
@@ -29,7 +29,7 @@ data Notes { installed: Text, target: Text, items: List<EntryView>, next: Text? 
 Notes is Json { writes_null = true }
 
 // `unacknowledged` keeps only the entries whose actions are still to be acknowledged.
-data Wanted is http.Query {
+pub data Wanted is http.Query {
   status: Status?,
   unacknowledged: Bool = false,
   from: Text = "",
@@ -62,7 +62,7 @@ fn page_of_notes(state: State, caller: SignedIn<Text>, client: Str, wanted: Want
 
 // Whether the item is the client's own entry for this change, with a receipt only if it was
 // acknowledged as it reads now.
-spec fn is_right(state: State, client: Str, change: Str, item: EntryView) -> Bool {
+pub spec fn is_right(state: State, client: Str, change: Str, item: EntryView) -> Bool {
   item.change == change
     and entry_of(state, client, change) == item.entry.value
     and item.version == item.entry.value.version()
@@ -74,7 +74,7 @@ spec fn is_right(state: State, client: Str, change: Str, item: EntryView) -> Boo
     }
 }
 
-spec fn is_wanted(state: State, client: Str, change: Str, wanted: Wanted) -> Bool {
+pub spec fn is_wanted(state: State, client: Str, change: Str, wanted: Wanted) -> Bool {
   entry_of(state, client, change) is some(entry)
     and (wanted.status is none or wanted.status == entry.status)
     and if wanted.unacknowledged {
@@ -83,7 +83,7 @@ spec fn is_wanted(state: State, client: Str, change: Str, wanted: Wanted) -> Boo
 }
 
 // Returns none to leave the change off the page.
-fn listed(notebook: Notebook, wanted: Wanted, id: Str, change: Change) -> EntryView? {
+pub fn listed(notebook: Notebook, wanted: Wanted, id: Str, change: Change) -> EntryView? {
   spec client = notebook.viewer.client_id()
   spec is_stored = notebook.state.changes.row(id) == change
   claim if is_stored and result is some(item) { is_right(notebook.state, client, id, item) }
@@ -98,7 +98,7 @@ fn listed(notebook: Notebook, wanted: Wanted, id: Str, change: Change) -> EntryV
   view(id, entry, receipt)
 }
 
-fn one_entry(state: State, caller: SignedIn<Text>, client: Str, change: Str) -> EntryView {
+pub fn one_entry(state: State, caller: SignedIn<Text>, client: Str, change: Str) -> EntryView {
   claim if succeeds { is_right(state, client, change, result) }
   claim succeeds
     == (may_view(state, caller, client) and entry_of(state, client, change) is not none)
