@@ -4,9 +4,19 @@ import server/access_test { Customer }
 import server/request_search
 import server/scenarios
 import ./scenes {
-  add_client, copied, id_of, log_in, post_change, record, reversed, set_up_catalog, shipped,
-  sign_up,
+  add_client, add_release, copied, id_of, log_in, post_change, record, reversed, set_up_catalog,
+  shipped, sign_up,
 }
+
+const staff_only: List<Text> = [
+  "/engineers/*",
+  "/changes/*",
+  "/questions/*",
+  "POST /modules",
+  "POST DELETE /releases/*",
+  "POST /clients",
+  "PUT DELETE /clients/:client/administrators/:id",
+]
 
 // Changes belong to no one client, so they're posted here.
 fn with_catalog(scene: fn()) {
@@ -21,11 +31,14 @@ fn with_catalog(scene: fn()) {
 }
 
 // The staff here aren't the owner, who could make the leaver an engineer and so rightly let them
-// back in. engineers.tests covers the owner's two routes.
+// back in. The second access test covers the owner's two routes.
 fn set_up_customer(name: Str) -> Customer {
   eve = log_in("eve")
   change = eve.get("/changes").text_at("items.0.id")
   record(eve, change, "2.2", reversed("Reindex"))
+  record(eve, change, "1.2", copied)
+  expect add_release(eve, "2.3", "2.x", follows: "2.2") == 201
+  expect eve.delete("/releases/2.3").status() == 204
 
   client = add_client(eve, name, "1.0", "2.1")
   spare = sign_up("{name}_spare")
@@ -38,15 +51,7 @@ fn set_up_customer(name: Str) -> Customer {
   Customer {
     people: [client.admin],
     staff: [eve],
-    staff_only: [
-      "/engineers/*",
-      "/changes/*",
-      "/questions/*",
-      "POST /modules",
-      "POST DELETE /releases/*",
-      "POST /clients",
-      "PUT DELETE /clients/:client/administrators/:id",
-    ],
+    staff_only,
     leavers: [(spare, eve.new_request("DELETE", seat, ""))],
   }
 }
@@ -55,9 +60,51 @@ test "each route keeps clients apart" with scenarios {
   set_time_limit(5m)
   access_test.run(with_catalog, set_up_customer, [
     :untested("/engineers/:id"),
-    // The spec has questions reach other clients. questions.tests covers which, and what they see.
+    // The spec has questions reach other clients. The second access test doesn't exempt these.
     :shared_reply("GET /clients/:client/questions"),
     :shared_reply("GET /clients/:client/notes/:change/questions"),
+  ])
+}
+
+// Each customer uses a module of its own, which has a change of its own.
+const own_modules: [Str] = ["payroll", "stock"]
+
+fn with_separate_changes(scene: fn()) {
+  scenes.with_server(() => {
+    (owner, eve) = (set_up_catalog(), sign_up("eve"))
+    expect owner.put("/engineers/{id_of(eve)}", "").status() == 204
+    for name in own_modules {
+      record(eve, post_change(eve, "Rounding", [name], action: "Recalculate"), "2.0", shipped)
+    }
+
+    scene()
+  })
+}
+
+fn set_up_separate_customer(name: Str) -> Customer {
+  (owner, eve) = (log_in("owner"), log_in("eve"))
+  number = access_test.names.find(name) else panic("it's one of the test's names")
+  client = add_client(eve, name, "1.0", "2.1", modules: [own_modules[number]])
+  change = client.admin.get("{client.path}/notes").text_at("items.0.change")
+  expect client.acknowledge(change, client.version(change)).status() == 200
+  expect client.ask(change, "Why, asks {name}?").status() == 201
+
+  spare = "/engineers/{id_of(sign_up("{name}_spare"))}"
+  expect owner.put(spare, "").status() == 204 and owner.delete(spare).status() == 204
+  Customer {
+    people: [client.admin],
+    staff: [owner, eve],
+    staff_only,
+    refused: [(eve, "PUT DELETE /engineers/:id")],
+  }
+}
+
+test "with no change in common, clients' questions are kept apart too" with scenarios {
+  set_time_limit(5m)
+  access_test.run(with_separate_changes, set_up_separate_customer, [
+    // A client could rightly take up the other's module, and face its change. The first access
+    // test covers this route.
+    :untested("PATCH /clients/:client"),
   ])
 }
 
