@@ -1,33 +1,80 @@
-// Compares the server with a plain model, which replays one change's history a release at a time.
-// It's written from the spec, and shares no code with the server.
-import json
+// Compares the server with a plain model of two clients and two changes, which replays a change's
+// history a release at a time. It's written from the spec, and shares no code with the server.
+import format
+import json { Json }
 import server/scenarios { TestClient, kill, start }
 import ./scenes {
   Account, add_client, add_release, copied, log_in, post_change, reversed, shipped, with_server,
 }
 
 type Number = Int where 0 <= it <= 5  // of a release
+type Which = Int where 0 <= it <= 1   // client or change
 type Mark = shipped | copied | reversed | reversed_leaving_action
+type Modules = neither | payroll | stock | both
 
-type Step =
-  | mark(Number, Mark)
-  | unmark(Number)
+// With few wordings, an edit often puts a post back as it was.
+data Wording { is_retitled: Bool, has_action: Bool, modules: Modules }
+
+type EngineerStep = mark(Number, Mark) | unmark(Number) | reword(Wording) | answer
+
+type ClientStep =
   | install(Number)
   | aim_at(Number)
-  | acknowledge
-  | crash
+  | use_modules(Modules)
+  | acknowledge(Which)
+  | withdraw_acknowledgment(Which)
+  | ask(Which)
+  | withdraw_oldest_question
 
-type Steps = List<Step> where it.size <= 24
+type Step = on_change(Which, EngineerStep) | by_client(Which, ClientStep) | crash
+type Steps = List<Step> where it.size <= 32
 
-data Expected { status: Text, actions: List<Text>, release: Int? }
+data Action is Json { release: Text, text: Text }
+
+data Entry {
+  change: Text,
+  status: Text,
+  release: Text?,
+  title: Text,
+  modules: List<Text>,
+  actions: List<Action>,
+}
+
+data Change { id: Text, wording: Wording, marks: Map<Int, Mark> = Map() }
+data Question { id: Text, change: Int, asker: Int, text: Text, answer: Text? = none }
+
+data Client {
+  account: Account,
+  installed: Int = 0,
+  target: Int = 5,
+  modules: Modules = :payroll,
+  acknowledged: Map<Int, Entry> = Map(),  // by change
+}
 
 // Release n follows `parents[n]`, and release 0 is the first.
 data Model {
-  parents: List<Int>,
-  marks: Map<Int, Mark> = Map(),
-  installed: Int = 0,
-  target: Int = 5,
-  acknowledged: Expected? = none,
+  engineer: TestClient,
+  parents: List<Int> = [0],
+  changes: List<Change> = [],
+  clients: List<Client> = [],
+  questions: List<Question> = [],
+}
+
+fn Modules.names(self) -> List<Text> {
+  match self {
+    :neither => []
+    :payroll => ["payroll"]
+    :stock => ["stock"]
+    :both => ["payroll", "stock"]
+  }
+}
+
+fn Wording.title(self) -> Text {
+  if @is_retitled { "Taxes" } else { "Tax" }
+}
+
+fn Wording.action(self) -> Text? {
+  if @has_action { "set up" } else { none }
 }
 
 fn Model.path(self, release: Int) -> List<Int> {
@@ -37,36 +84,42 @@ fn Model.path(self, release: Int) -> List<Int> {
 fn is_reversal(mark: Mark) -> Bool { mark is :reversed | :reversed_leaving_action }
 
 // Returns whether the release has the change, and the last release in which that flipped.
-fn Model.replay(self, release: Int) -> (Bool, Int?) {
-  var has_it = false, since: Int? = none
+fn Model.replay(self, change: Change, release: Int) -> (Bool, Text?) {
+  var has_it = false, since: Text? = none
   for step in @path(release) {
-    if @marks.get(step) is some(mark) and is_reversal(mark) == has_it {
+    if change.marks.get(step) is some(mark) and is_reversal(mark) == has_it {
       has_it = not has_it
-      since = step
+      since = "r{step}"
     }
   }
 
   (has_it, since)
 }
 
-fn Model.makes_sense(self) -> Bool {
-  @marks.all(
-    (release, mark) => not is_reversal(mark) or (release > 0 and @replay(@parents[release]).0)
-  )
+fn Model.makes_sense(self, change: Change) -> Bool {
+  change.marks.all((release, mark) => {
+    not is_reversal(mark) or (release > 0 and @replay(change, @parents[release]).0)
+  })
 }
 
-fn Model.entry(self) -> Expected? {
-  (had, _) = @replay(@installed)
-  (will_have, release) = @replay(@target)
-  crossed = @path(@target).filter(step => not @path(@installed).has(step))
-  left = crossed.filter(step => @marks.get(step) == :reversed_leaving_action)
-  actions = left.map(step => "clean up {step}")
-  if will_have and not had {
-    return Expected { status: "new", actions: actions + ["set up"], release }
+fn Model.entry(self, who: Int, what: Int) -> Entry? {
+  (client, change) = (@clients[who], @changes[what])
+  modules = change.wording.modules.names()
+  if modules != [] and not modules.any(name => client.modules.names().has(name)) { return none }
+
+  (had, _) = @replay(change, client.installed)
+  (will_have, since) = @replay(change, client.target)
+  crossed = @path(client.target).filter(step => not @path(client.installed).has(step))
+  left = crossed.filter(step => change.marks.get(step) == :reversed_leaving_action)
+  var actions = left.map(step => Action { release: "r{step}", text: "clean up {step}" })
+  if had == will_have and actions.is_empty() { return none }
+  if will_have and not had and change.wording.action() is some(text) {
+    actions.push(Action { release: since else panic("it arrived somewhere"), text })
   }
 
-  if had and not will_have { return Expected { status: "lost", actions, release } }
-  if actions.is_empty() { none } else { Expected { status: "action_only", actions, release: none } }
+  status = if had == will_have { "action_only" } else if had { "lost" } else { "new" }
+  release = if had == will_have { none } else { since }
+  Entry { change: change.id, status, release, title: change.wording.title(), modules, actions }
 }
 
 fn happening(release: Int, mark: Mark) -> Text {
@@ -78,99 +131,234 @@ fn happening(release: Int, mark: Mark) -> Text {
   }
 }
 
-data World { engineer: TestClient, client: Account, change: Text }
-
-// Takes the step in both the server and the model.
-fn Model.apply(edit self, world: World, step: Step) {
-  World { engineer, client, change } = world
-  before = copy self
+// This and the two below take a step in both the server and the model.
+fn Model.apply(edit self, step: Step) {
   match step {
-    :mark(release, mark) => {
-      @marks[release] = mark
-      status =
-        engineer.put("/changes/{change}/history/r{release}", happening(release, mark)).status()
-      expect status == if @makes_sense() { 200 } else { 409 }
-    }
-    :unmark(release) => {
-      was_marked = @marks.swap_remove(release) is not none
-      status = engineer.delete("/changes/{change}/history/r{release}").status()
-      expect status == if not was_marked { 404 } else if @makes_sense() { 200 } else { 409 }
-    }
-    :install(release) => {
-      @installed = release
-      patch = json.object().put("installed", "r{release}").finish()
-      expect client.admin.patch(client.path, patch).status() == 200
-    }
-    :aim_at(release) => {
-      @target = release
-      client.set_target("r{release}")
-    }
-    :acknowledge => if @entry() is some(entry) {
-      status = client.acknowledge(change, client.version(change)).status()
-      expect status == if entry.actions.is_empty() { 409 } else { 200 }
-      if status == 200 { @acknowledged = entry }
-    }
+    :on_change(what, action) => @as_engineer(what, action)
+    :by_client(who, action) => @as_client(who, action)
     :crash => {
       kill()
       start([])
     }
   }
+}
 
-  if not @makes_sense() { @marks = before.marks }
-  if step is :install(_) | :aim_at(_) and (@entry() is none or @entry() != before.entry()) {
-    @acknowledged = none
+fn Model.as_engineer(edit self, what: Int, step: EngineerStep) {
+  var change = @changes[what]
+  path = "/changes/{change.id}"
+  match step {
+    :mark(release, mark) => {
+      change.marks[release] = mark
+      status = @engineer.put("{path}/history/r{release}", happening(release, mark)).status()
+      expect status == if @makes_sense(change) { 200 } else { 409 }
+    }
+    :unmark(release) => {
+      was_marked = change.marks.swap_remove(release) is not none
+      status = @engineer.delete("{path}/history/r{release}").status()
+      expect status == if not was_marked { 404 } else if @makes_sense(change) { 200 } else { 409 }
+    }
+    :reword(wording) => {
+      change.wording = wording
+      patch = json.object().put("title", wording.title()).put("action", wording.action())
+      reply = @engineer.patch(path, patch.put("modules", wording.modules.names()).finish())
+      expect reply.status() == 200
+    }
+    :answer => if @questions.find_last_where(question => question.change == what) is some(at) {
+      reply = @engineer.put("/questions/{@questions[at].id}/answer", `{"text":"Because"}`)
+      expect reply.status() == 200
+      @questions[at].answer = "Because"
+    }
+  }
+
+  if @makes_sense(change) { @changes[what] = change }
+}
+
+fn Model.as_client(edit self, who: Int, step: ClientStep) {
+  account = @clients[who].account
+  before = [@entry(who, 0), @entry(who, 1)]
+  match step {
+    :install(release) => {
+      @clients[who].installed = release
+      patch = json.object().put("installed", "r{release}").finish()
+      expect account.admin.patch(account.path, patch).status() == 200
+    }
+    :aim_at(release) => {
+      @clients[who].target = release
+      account.set_target("r{release}")
+    }
+    :use_modules(modules) => {
+      @clients[who].modules = modules
+      patch = json.object().put("modules", modules.names()).finish()
+      expect account.admin.patch(account.path, patch).status() == 200
+    }
+    :acknowledge(what) => match before[what] {
+      none => expect account.acknowledge(@changes[what].id, "").status() == 404
+      some(entry) => {
+        status = account.acknowledge(entry.change, account.version(entry.change)).status()
+        expect status == if entry.actions.is_empty() { 409 } else { 200 }
+        if status == 200 { @clients[who].acknowledged[what] = entry }
+      }
+    }
+    :withdraw_acknowledgment(what) => {
+      was_given = @clients[who].acknowledged.swap_remove(what) is not none
+      reply = account.admin.delete("{account.path}/notes/{@changes[what].id}/acknowledgment")
+      expect reply.status() == if was_given { 204 } else { 404 }
+    }
+    :ask(what) => {
+      text = "Why {@questions.size}?"
+      reply = account.ask(@changes[what].id, text)
+      expect reply.status() == if before[what] is none { 404 } else { 201 }
+      if before[what] is not none {
+        @questions.push(Question { id: reply.text_at("id"), change: what, asker: who, text })
+      }
+    }
+    :withdraw_oldest_question => if @questions.first() is some(Question { id, asker, .. }) {
+      status = account.admin.delete("{account.path}/questions/{id}").status()
+      expect status == if asker == who { 204 } else { 404 }
+      if asker == who { @questions.remove(0) }
+    }
+  }
+
+  if step is not :install(_) | :aim_at(_) | :use_modules(_) { return }
+  for what, was in before {
+    if was is none or @entry(who, what) != was { _ = @clients[who].acknowledged.swap_remove(what) }
   }
 }
 
-fn Model.compare(self, client: Account) {
-  notes = client.admin.get("{client.path}/notes")
-  expect notes.int_at("items.size") == if @entry() is none { 0 } else { 1 }
-  entry = @entry() else return
-  actions = List.filled_by(
-    notes.int_at("items.0.actions.size"),
-    i => notes.text_at("items.0.actions.{i}.text"),
-  )
-  expect notes.text_at("items.0.status") == entry.status and actions == entry.actions
-  expect notes.json_at("items.0.release")
-    == if entry.release is some(n) { "\"r{n}\"" } else { "null" }
-  expect (notes.json_at("items.0.acknowledged") != "null") == (@acknowledged == entry)
+// What the model reads of the server's replies.
+data Receipt is Json { by: Text }
+data ShownEntry is Json { entry: format.Flat<Entry>, acknowledged: Receipt? }
+data ShownQuestion is Json { id: Text, change: Text, text: Text, answer: Text?, is_ours: Bool }
+data Page<T> { items: List<T>, next: Text? }
+Entry is Json
+Page<T: Json + Owned> is Json
+
+// Reads a list a page at a time. `path` ends where a query's next field can begin.
+fn read_all<T: Json + Owned + Copy>(account: Account, path: Str, limit: Int) -> List<T> {
+  var items = List<T>(), from = ""
+  loop {
+    reply = account.admin.get("{account.path}{path}limit={limit}&from={from}")
+    page = json.decode<Page<T>>(reply.body)
+    items.extend(page.items)
+    from = page.next else return items
+  }
 }
 
-test "the server agrees with the model" (shape: [Number; 5], first: Number, steps: Steps)
+fn Model.is_acknowledged(self, who: Int, entry: Entry) -> Bool {
+  @clients[who].acknowledged.any((_, seen) => seen == entry)
+}
+
+fn Model.compare_notes(self, who: Int, page_size: Int = 100) {
+  shown = read_all<ShownEntry>(@clients[who].account, "/notes?", page_size)
+  expect shown.map(item => item.entry.value) == [0, 1].filter_map(what => @entry(who, what))
+  expect shown.all(
+    item => (item.acknowledged is not none) == @is_acknowledged(who, item.entry.value)
+  )
+}
+
+fn Model.questions_reaching(self, who: Int) -> List<ShownQuestion> {
+  @questions.reversed().filter_map((Question { id, change, asker, text, answer }) => {
+    if asker != who and @entry(who, change) is none { return none }
+    ShownQuestion { id, change: @changes[change].id, text, answer, is_ours: asker == who }
+  })
+}
+
+fn Model.compare_questions(self, who: Int, page_size: Int = 100) {
+  shown = read_all<ShownQuestion>(@clients[who].account, "/questions?", page_size)
+  expect shown == @questions_reaching(who)
+}
+
+// Compares every other way to read the same things, with one item on each page.
+fn Model.compare_narrower_reads(self, who: Int) {
+  @compare_notes(who, page_size: 1)
+  @compare_questions(who, page_size: 1)
+  account = @clients[who].account
+  entries = [0, 1].filter_map(what => @entry(who, what))
+  expect read_all<ShownEntry>(account, "/notes?unacknowledged=true&", 1)
+      .map(item => item.entry.value)
+    == entries.filter(entry => not entry.actions.is_empty() and not @is_acknowledged(who, entry))
+
+  for what, change in @changes {
+    path = "/notes/{change.id}/questions?"
+    entry = @entry(who, what) else {
+      expect account.entry(change.id).status() == 404
+      expect account.admin.get("{account.path}{path}").status() == 404
+      continue
+    }
+
+    expect json.decode<Entry>(account.entry(change.id).body) == entry
+    expect read_all<ShownQuestion>(account, path, 1)
+      == @questions_reaching(who).filter(question => question.change == change.id)
+  }
+}
+
+fn set_up(shape: [Number; 5]) -> Model {
+  engineer = log_in("owner")
+  var model = Model { engineer }
+  expect engineer.post("/modules", `{"name":"payroll","title":"Payroll"}`).status() == 201
+  expect engineer.post("/modules", `{"name":"stock","title":"Stock"}`).status() == 201
+  expect engineer.post("/releases", `{"name":"r0","branch":"b0"}`).status() == 201
+  for index, choice in shape {
+    (release, parent) = (index + 1, index - choice % (index + 1))
+    expect add_release(engineer, "r{release}", "b{release}", follows: "r{parent}") == 201
+    model.parents.push(parent)
+  }
+
+  for modules in [Modules.neither, :payroll] {
+    id = post_change(engineer, "Tax", modules.names(), action: "set up")
+    wording = Wording { is_retitled: false, has_action: true, modules }
+    model.changes.push(Change { id, wording })
+  }
+
+  for name in ["acme", "bolt"] {
+    model.clients.push(Client { account: add_client(engineer, name, "r0", "r5") })
+  }
+
+  model
+}
+
+// A change is shipped in `first`, and then each release is given its mark, if that makes sense.
+data History { first: Number, marks: [Mark?; 6] }
+
+test "the server agrees with the model" (shape: [Number; 5], histories: [History; 2], steps: Steps)
     with scenarios {
   set_time_limit(120s)
   with_server(() => {
-    engineer = log_in("owner")
-    expect engineer.post("/releases", `{"name":"r0","branch":"b0"}`).status() == 201
-    var model = Model { parents: [0] }
-    for index, choice in shape {
-      (release, parent) = (index + 1, index - choice % (index + 1))
-      expect add_release(engineer, "r{release}", "b{release}", follows: "r{parent}") == 201
-      model.parents.push(parent)
-    }
+    var model = set_up(shape)
+    for what, history in histories {
+      model.as_engineer(what, :mark(history.first, :shipped))
+      for release, mark in history.marks {
+        if mark is some(given) { model.as_engineer(what, :mark(release, given)) }
+      }
 
-    change = post_change(engineer, "Tax", modules: [], action: "set up")
-    world = World {
-      engineer,
-      client: add_client(engineer, "acme", "r0", "r5", modules: []),
-      change,
-    }
-
-    model.apply(world, :mark(first, :shipped))
-    for step in steps {
-      model.apply(world, step)
-      model.compare(world.client)
-    }
-
-    // However few the steps were, every upgrade is then compared, each just after an
-    // acknowledgment.
-    for installed in 0..=5 {
-      model.apply(world, :install(installed))
-      for target in 0..=5 {
-        model.apply(world, :acknowledge)
-        model.apply(world, :aim_at(target))
-        model.compare(world.client)
+      // So the steps have something to keep or drop from the start.
+      for who in 0..=1 {
+        model.as_client(who, :acknowledge(what))
+        model.as_client(who, :ask(what))
       }
     }
+
+    for step in steps {
+      model.apply(step)
+      for who in 0..=1 {
+        model.compare_notes(who)
+        model.compare_questions(who)
+      }
+    }
+
+    for who in 0..=1 { model.compare_narrower_reads(who) }
+
+    // However few the steps were, every upgrade is then compared, each just after acknowledgments.
+    for installed in 0..=5 {
+      model.as_client(0, :install(installed))
+      for target in 0..=5 {
+        for what in 0..=1 { model.as_client(0, :acknowledge(what)) }
+        model.as_client(0, :aim_at(target))
+        model.compare_notes(0)
+        model.compare_questions(0)
+      }
+    }
+
+    model.compare_notes(1)
   })
 }
