@@ -37,8 +37,6 @@ fn set_up_customer(name: Str) -> Customer {
   change = eve.get("/changes").text_at("items.0.id")
   record(eve, change, "2.2", reversed("Reindex"))
   record(eve, change, "1.2", copied)
-  expect add_release(eve, "2.3", "2.x", follows: "2.2") == 201
-  expect eve.delete("/releases/2.3").status() == 204
 
   client = add_client(eve, name, "1.0", "2.1")
   spare = sign_up("{name}_spare")
@@ -47,6 +45,8 @@ fn set_up_customer(name: Str) -> Customer {
   expect client.admin.patch(client.path, `{"target":"2.0"}`).status() == 200
   expect client.acknowledge(change, client.version(change)).status() == 200
   expect client.ask(change, "Why?").status() == 201
+  expect add_release(eve, "2.3", "2.x", follows: "2.2") == 201
+  expect eve.delete("/releases/2.3").status() == 204
 
   Customer {
     people: [client.admin],
