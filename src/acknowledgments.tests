@@ -98,6 +98,30 @@ test "an acknowledgment that races with a new target doesn't outlive its entry" 
   })
 }
 
+test "two changes of target that race each drop what they should" with scenarios {
+  with_server(() => {
+    eve = set_up_catalog()
+    ids = ["2.0", "2.1", "2.2"].map(release => {
+      id = post_change(eve, "Cache", action: "Enable the cache")
+      record(eve, id, release, shipped)
+      id
+    })
+
+    acme = add_client(eve, "acme", "1.0", "2.2")
+    for id in ids {
+      expect acme.acknowledge(id, acme.version(id)).status() == 200
+    }
+
+    // Each may be compared against an upgrade that the other has since replaced.
+    _ = simulate(only: [], () => {
+      tasks.all(() => acme.set_target("2.1"), () => acme.set_target("2.0"))
+    })
+
+    acme.set_target("2.2")
+    expect ids.map(id => acme.is_acknowledged(id)) == [true, false, false]
+  })
+}
+
 test "whatever fails, a new target and its acknowledgments are saved together" with scenarios {
   with_server(() => {
     eve = set_up_catalog()
