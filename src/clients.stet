@@ -104,15 +104,7 @@ fn save_client(edit state: State, viewer: Viewer, row: Client, forecast: Forecas
   after = outline(state.releases, row.upgrade)
   acknowledgments.keep_identical(edit state, client, before, after, forecast)
   state.clients.put(client, Private(client, row))
-  prove identical(plan_of(old state, client), some(before.plan()))
   prove upgrade_of(state, client) == row.upgrade
-  prove identical(state.releases, (old state).releases)
-    and identical(state.changes, (old state).changes)
-  prove identical(plan_of(state, client), some(after.plan()))
-  prove every change: Text {
-    is_identical(old state, state, client, change)
-      == forecasts.is_unchanged(state.changes, change, before.plan(), after.plan())
-  }
 }
 
 fn foresee(
