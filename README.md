@@ -82,29 +82,58 @@ Each entry in the notes has the post, the `actions` that this upgrade requires, 
 
 ## What's proved, and what isn't
 
-**Proved,** for any releases and any history, of the functions that make these decisions:
-- A release's lineage is that release and the ones it descends from.
+The numbers are those of the rules in NOTES.md. The proofs cover calls that don't panic, and they
+trust the store and sign-in.
+
+**Proved of each entry and each question that a client is shown,** for any releases and history:
+- An entry is worked out from that client's own installed release, target and modules, and from the
+  releases that those two descend from.
 - In the client's modules, a change is `new` exactly when the target has it and the installed release
   doesn't, and `lost` exactly the other way round. Any other change is left out, unless a reversal on
-  the way left an action.
-- An entry has every action that was left on the way, and a new change's own action.
-- The step that follows a change of upgrade keeps the acknowledgments of entries that are identical
-  under the old and new plans, removes the rest, and touches no other client's.
-- The right to read a client's upgrade and acknowledgments is only given to its administrators or an
-  engineer.
-- Another client's question is only shared if its change has an entry under the reader's plan.
+  the way left an action (1 to 3).
+- An entry shows the post as it was written, and the right `release`. Its actions are those that were
+  left on the way and a new change's own, in release order, and no others (2, 3).
+- It shows as acknowledged exactly when the client has acknowledged its present `version`. Two
+  different entries only have the same version if SHA-256 collides (4).
+- A question is shown exactly when it's the client's own, or the client faces its change (5).
+- Those, and a client's upgrade, are open to its administrators and engineers, and nobody else (6).
+- Anyone else gets the same upgrade, entry, question or refusal whatever that client does to its
+  upgrade or acknowledgments. Another client's question looks the same whoever asked it (6).
 
-**Checked on every write:** only engineers change modules, releases, changes and administrators; only
-a client's administrators change its upgrade and acknowledgments, or ask in its name; releases stay a
-tree; and every reversal reverses something.
+These proofs stop at one entry or one question. That a list goes through every row and pages them,
+and that a route passes in the real caller and the path's client and sends the result, is only tested.
 
-**Only tested:** that the routes give those functions the right client's releases and modules, and
-send what they return; paging; an entry's `release`, and that its actions are in order and none is
-spurious; that an acknowledgment stops counting once its entry is edited, which compares SHA-256
-hashes; that a question does reach everyone who faces the change, and doesn't name its asker;
-sign-in; and races, crashes and disk faults. src/model.tests compares the whole server with a plain
-model.
+**Proved of every write,** including any route that's added later:
+- A change of upgrade keeps the acknowledgments of identical entries, and removes the client's others.
+  A new acknowledgment is of the entry as it then reads, and names the administrator who gave it (4).
+- A new question is about a change that its client faces, and only its answer is ever edited (5).
+- Only a client's administrators change its upgrade and acknowledgments, or ask in its name. Only
+  they and engineers edit or remove its questions (6).
+- Only engineers add clients, or change modules, releases, changes and administrators (7).
+- A release is added below the one that it follows, and never moves.
+
+The last three are also checked on every write.
+
+**Only checked on every write:** a release that's in use stays; each of a change's records is for a
+different, known release; every reversal reverses something; and the quota of questions.
+
+**Only tested:** that a valid write is accepted, and saves what was sent; sign-in, and that only the
+owner appoints engineers; and races, crashes and disk faults.
+- src/model.tests compares the whole server with a plain model of two clients and two changes, with
+  modules, edits, acknowledgments, questions and paging.
+- src/privacy.tests runs the server twice, with one client's upgrade, acknowledgment or question
+  different, or a different asker. Another client has to be sent the same bytes by every route.
+  Nothing checks how long a reply takes.
+- src/main.tests has each client try every route on the other's data. One of its two runs lets
+  questions be shared and leaves out the owner's two routes. The other covers those, and leaves out
+  the route that changes an upgrade.
+
+## At the limits
 
 slow/largest.py fills the tables to their limits, with 10,000 releases and 50,000 changes of 12 KB that
 one client has all acknowledged. On four cores, a page of notes took about 10 ms, and a change of
 target or a search of the whole notes under a second.
+
+slow/heaviest.py gives each of those changes 50 leftover actions and 1,000 modules, for 9 GB in all. A
+change of target then took about 10 s, and held up other writes for half a second at most. A search of
+the whole notes took about 15 s.

@@ -2,7 +2,7 @@
 """Changes the target of a client who has acknowledged 50,000 entries, each of them as large as the
 limits allow: 100 records, 50 leftover actions and 1,000 modules, of which the client uses the last.
 
-Start it as you would largest.py. It needs about 12 GB of memory, and as much disk.
+Start it as you would largest.py. The server uses about 11 GB of memory, and up to 20 GB of disk.
 """
 import sys
 import time
