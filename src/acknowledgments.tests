@@ -78,6 +78,22 @@ test "changing the target keeps only the acknowledgments of identical entries" w
   })
 }
 
+test "saving the same upgrade again drops no acknowledgment" with scenarios {
+  with_server(() => {
+    eve = set_up_catalog()
+    id = post_change(eve, "Tax", action: "Recalculate")
+    record(eve, id, "1.1", shipped)
+    acme = add_client(eve, "acme", "1.0", "1.1")
+    expect acme.acknowledge(id, acme.version(id)).status() == 200
+
+    // An engineer's slip takes the entry out of the notes for a while.
+    expect eve.delete("/changes/{id}/history/1.1").status() == 200
+    acme.set_target("1.1")
+    record(eve, id, "1.1", shipped)
+    expect acme.is_acknowledged(id)
+  })
+}
+
 test "an acknowledgment that races with a new target doesn't outlive its entry" with scenarios {
   with_server(() => {
     eve = set_up_catalog()
