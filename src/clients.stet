@@ -91,8 +91,9 @@ fn save_client(edit state: State, viewer: Viewer, row: Client, forecast: Forecas
     acknowledgments: state.acknowledgments,
   })
 
+  spec is_same_upgrade = upgrade_of(old state, id) == row.upgrade
   claim every key: (Text, Text) {
-    if key.0 != id or is_identical(old state, state, id, key.1) {
+    if key.0 != id or is_same_upgrade or is_identical(old state, state, id, key.1) {
       state.acknowledgments.row(key) == (old state).acknowledgments.row(key)
     } else {
       state.acknowledgments.row(key) is none

@@ -60,6 +60,8 @@ data Model {
   questions: List<Question> = [],
 }
 
+fn Client.upgrade(self) -> (Int, Int, Modules) { (@installed, @target, @modules) }
+
 fn Modules.names(self) -> List<Text> {
   match self {
     :neither => []
@@ -175,7 +177,7 @@ fn Model.as_engineer(edit self, what: Int, step: EngineerStep) {
 
 fn Model.as_client(edit self, who: Int, step: ClientStep) {
   account = @clients[who].account
-  before = [@entry(who, 0), @entry(who, 1)]
+  (upgrade, before) = (@clients[who].upgrade(), [@entry(who, 0), @entry(who, 1)])
   match step {
     :install(release) => {
       @clients[who].installed = release
@@ -219,7 +221,7 @@ fn Model.as_client(edit self, who: Int, step: ClientStep) {
     }
   }
 
-  if step is not :install(_) | :aim_at(_) | :use_modules(_) { return }
+  if @clients[who].upgrade() == upgrade { return }
   for what, was in before {
     if was is none or @entry(who, what) != was { _ = @clients[who].acknowledged.swap_remove(what) }
   }
