@@ -81,7 +81,7 @@ fn change_upgrade(
   })
 }
 
-// Keeps the acknowledgments of the entries that stay identical, and no others.
+// A new upgrade keeps the acknowledgments of the entries that stay identical, and no others.
 fn save_client(edit state: State, viewer: Viewer, row: Client, forecast: Forecast?) {
   spec id = viewer.client_id()
   claim state.clients.differs_only_at((old state).clients, id)
@@ -101,9 +101,12 @@ fn save_client(edit state: State, viewer: Viewer, row: Client, forecast: Forecas
   }
 
   client = viewer.client_id()
-  before = outline(state.releases, viewer.client(state).upgrade)
-  after = outline(state.releases, row.upgrade)
-  acknowledgments.keep_identical(edit state, client, before, after, forecast)
+  current = viewer.client(state).upgrade
+  if row.upgrade != current {
+    (before, after) = (outline(state.releases, current), outline(state.releases, row.upgrade))
+    acknowledgments.keep_identical(edit state, client, before, after, forecast)
+  }
+
   state.clients.put(client, Private(client, row))
   prove upgrade_of(state, client) == row.upgrade
 }
