@@ -23,6 +23,9 @@ pub fn receipt(state: State, viewer: Viewer, change: Str, entry: Entry) -> Recei
   if saved.version == entry.version() { Receipt { by: saved.by, at: saved.at } } else { none }
 }
 
+// Every other write waits while one compares entries. This many of the largest take about 15 ms.
+const max_compared_in_write = 100
+
 // Removes the others for good, so going back to an earlier target doesn't bring them back. The
 // forecast only saves time, and one that's missing or out of date gives the same result.
 pub fn keep_identical(
@@ -39,6 +42,8 @@ pub fn keep_identical(
       state.acknowledgments.row(key) is none
     }
   }
+
+  claim is_unchanged.calls.size <= max_compared_in_write
 
   (old_plan, new_plan) = ((copy before).plan(), (copy after).plan())
   keys = state.acknowledgments.all().under(client).keys()
