@@ -40,8 +40,9 @@
 - Changing the installed release or the modules treats acknowledgments as changing the target does.
   Those that are dropped don't come back. One that an engineer's edit voided counts again if the
   entry goes back to exactly what was acknowledged.
-- If two changes of one client's upgrade overlap, and it has acknowledged thousands of very large
-  entries, the later one may get 422. Nothing is saved, and it can be sent again.
+- Saving an upgrade exactly as it is, with its modules in the same order, drops no acknowledgment.
+- Changes of one client's upgrade that overlap are saved one after another. With thousands of very
+  large acknowledged entries, one that hasn't had its turn in 30 s gets 503, and can be sent again.
 - A client faces a change while it has an entry for it, of any status. It can only ask about those,
   and always sees its own questions. Engineers see who asked.
 - Clients see the newest question first, and engineers the oldest. A new answer replaces the last.

@@ -6,7 +6,7 @@ import server/private_rows { Private }
 import server/verbs { Verbs }
 import ./access { Viewer }
 import ./entries { Entry }
-import ./forecasts { Forecast, is_unchanged }
+import ./forecasts { Forecast, is_unchanged, Outdated }
 import ./plans { Outline }
 import ./state { Acknowledgment, database, State }
 
@@ -24,10 +24,10 @@ pub fn receipt(state: State, viewer: Viewer, change: Str, entry: Entry) -> Recei
 }
 
 // Every other write waits while one compares entries. This many of the largest take about 15 ms.
-const max_compared_in_write = 100
+pub const max_compared_in_write = 100
 
-// Removes the others for good, so going back to an earlier target doesn't bring them back. The
-// forecast only saves time, and one that's missing or out of date gives the same result.
+// Removes the others for good, so going back to an earlier target doesn't bring them back. Fails
+// if the forecast leaves too many entries to compare.
 pub fn keep_identical(
   edit state: State,
   client: Str,
@@ -35,11 +35,13 @@ pub fn keep_identical(
   after: Outline,
   forecast: Forecast?,
 ) {
-  claim every key: (Text, Text) {
-    if key.0 != client or is_unchanged(state.changes, key.1, before.plan(), after.plan()) {
-      state.acknowledgments.row(key) == (old state).acknowledgments.row(key)
-    } else {
-      state.acknowledgments.row(key) is none
+  claim if succeeds {
+    every key: (Text, Text) {
+      if key.0 != client or is_unchanged(state.changes, key.1, before.plan(), after.plan()) {
+        state.acknowledgments.row(key) == (old state).acknowledgments.row(key)
+      } else {
+        state.acknowledgments.row(key) is none
+      }
     }
   }
 
@@ -47,15 +49,23 @@ pub fn keep_identical(
 
   (old_plan, new_plan) = ((copy before).plan(), (copy after).plan())
   keys = state.acknowledgments.all().under(client).keys()
+  known = forecasts.of_move(forecast, before, after)
+  var stale = List<(Text, Text)>(), compared = 0
+  for done, key in keys {
+    invariant is_unchanged.calls.size <= compared <= max_compared_in_write
+    invariant every other: (Text, Text) {
+      stale.has(other)
+        == (keys[..done].has(other)
+          and not is_unchanged(state.changes, other.1, old_plan, new_plan))
+    }
 
-  // The forecast is for another move if someone changed the upgrade in the meantime.
-  stale = if forecast is some(known) and known.before == before and known.after == after {
-    keys.filter(
-      key => not (known.verdict(state.changes, key.1)
-        else is_unchanged(state.changes, key.1, old_plan, new_plan))
-    )
-  } else {
-    keys.filter(key => not is_unchanged(state.changes, key.1, old_plan, new_plan))
+    is_kept = known?.verdict(state.changes, key.1) else {
+      if compared == max_compared_in_write { fail Outdated {} }
+      compared += 1
+      is_unchanged(state.changes, key.1, old_plan, new_plan)
+    }
+
+    if not is_kept { stale.push(key) }
   }
 
   for done, key in stale {

@@ -138,6 +138,37 @@ test "two changes of target that race each drop what they should" with scenarios
   })
 }
 
+test "racing changes of upgrade are both saved, with more entries than a write compares"
+    with scenarios {
+  set_time_limit(5m)
+  with_server(() => {
+    eve = set_up_catalog()
+    acme = add_client(eve, "acme", "1.0", "2.2")
+    for number in 0..max_compared_in_write + 2 {
+      id = post_change(eve, "{number}", action: "Enable the cache")
+      record(eve, id, if number == 0 { "2.2" } else { "2.0" }, shipped)
+      expect acme.acknowledge(id, acme.version(id)).status() == 200
+    }
+
+    // A write that gives way mustn't use up its request's key.
+    ann = acme.admin.with_header("idempotency-key", "ann's change")
+    bob = acme.admin.with_header("idempotency-key", "bob's change")
+    (new_target, new_modules) = (`{"target":"2.1"}`, `{"modules":["payroll","stock"]}`)
+    (first, second) = simulate(only: [], () => {
+      tasks.all(() => ann.patch(acme.path, new_target), () => bob.patch(acme.path, new_modules))
+    })
+
+    expect first.status() == 200 and ann.patch(acme.path, new_target).body == first.body
+    expect second.status() == 200 and bob.patch(acme.path, new_modules).body == second.body
+    saved = acme.admin.get(acme.path)
+    expect saved.text_at("target") == "2.1" and saved.int_at("modules.size") == 2
+
+    acme.set_target("2.2")
+    left = acme.admin.get("{acme.path}/notes?unacknowledged=true")
+    expect left.int_at("items.size") == 1 and left.text_at("items.0.title") == "0"
+  })
+}
+
 test "whatever fails, a new target and its acknowledgments are saved together" with scenarios {
   with_server(() => {
     eve = set_up_catalog()

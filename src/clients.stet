@@ -7,7 +7,7 @@ import server/private_rows { Private }
 import server/verbs { Verbs }
 import ./access { Viewer }
 import ./acknowledgments
-import ./forecasts { Forecast }
+import ./forecasts { Forecast, Outdated }
 import ./modules
 import ./names { Title }
 import ./paging { Page, Wanted }
@@ -65,20 +65,41 @@ fn change_upgrade(
   client: Str,
   patch: Patch<Upgrade>,
 ) -> Response {
-  snapshot = database.state()
-  forecast = request.compute(() => {
-    // The write makes the same checks, and it decides whether the request is refused.
-    foresee(snapshot, caller, client, patch) catch _ { none }
-  })
+  // This only repeats if other writes got in first, and the request's time limit ends it.
+  var forecast: Forecast? = none
+  loop {
+    snapshot = database.state()
+    forecast = request.compute(() => {
+      // The write makes the same checks, and it decides whether the request is refused.
+      foresee(snapshot, caller, client, patch, earlier: forecast) catch _ { none }
+    })
 
+    if write_upgrade(caller, request, client, patch, forecast) is some(response) { return response }
+  }
+}
+
+// Returns none, and saves nothing, if the forecast is too far out of date.
+fn write_upgrade(
+  caller: SignedIn<Text>,
+  request: Request,
+  client: Str,
+  patch: Patch<Upgrade>,
+  forecast: Forecast?,
+) -> Response? {
   database.write(request, caller, (state, tx) => {
     viewer = access.administrator_for(state, tx, client)
     var row = viewer.client(state)
     row.upgrade = patch.applied_to(row.upgrade)
     require_known(state, row.upgrade)
-    save_client(edit state, viewer, row, forecast)
+    save_client(edit state, viewer, row, forecast) catch Outdated(_) {
+      tx.rollback()  // This lets the request make another write.
+      fail error.conflict(code: "outdated")
+    }
+
     http.json_of(200, view(client, row))
-  })
+  }) catch error.Error { code: "outdated", .. } {
+    none
+  }
 }
 
 // A new upgrade keeps the acknowledgments of the entries that stay identical, and no others.
@@ -92,11 +113,13 @@ fn save_client(edit state: State, viewer: Viewer, row: Client, forecast: Forecas
   })
 
   spec is_same_upgrade = upgrade_of(old state, id) == row.upgrade
-  claim every key: (Text, Text) {
-    if key.0 != id or is_same_upgrade or is_identical(old state, state, id, key.1) {
-      state.acknowledgments.row(key) == (old state).acknowledgments.row(key)
-    } else {
-      state.acknowledgments.row(key) is none
+  claim if succeeds {
+    every key: (Text, Text) {
+      if key.0 != id or is_same_upgrade or is_identical(old state, state, id, key.1) {
+        state.acknowledgments.row(key) == (old state).acknowledgments.row(key)
+      } else {
+        state.acknowledgments.row(key) is none
+      }
     }
   }
 
@@ -116,6 +139,7 @@ fn foresee(
   caller: SignedIn<Text>,
   client: Str,
   patch: Patch<Upgrade>,
+  earlier: Forecast?,
 ) -> Forecast? {
   current = access.viewer_for(snapshot, caller, client).client(snapshot).upgrade
   wanted = patch.applied_to(current)
@@ -125,6 +149,7 @@ fn foresee(
     client,
     before: outline(snapshot.releases, current),
     after: outline(snapshot.releases, wanted),
+    earlier,
   )
 }
 

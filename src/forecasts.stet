@@ -1,6 +1,7 @@
 // Works out which of a client's entries a change of upgrade leaves identical. That can take seconds
 // for the largest notes, which is longer than the store allows a write. So it's done beforehand on
 // a snapshot, and the write only repeats it for the changes that were edited or acknowledged since.
+// If those are too many, the write gives way, and the forecast is brought up to date.
 import ./entries { Plan }
 import ./plans { Outline }
 import ./state { Changes, State }
@@ -21,16 +22,31 @@ pub type Forecast {
     verdict == is_unchanged(@snapshot.changes, id, @before.plan(), @after.plan())
   }
 
+pub data Outdated {}
+
+// A forecast is of another move if someone has changed the upgrade since it was made.
+pub fn of_move(forecast: Forecast?, before: Outline, after: Outline) -> read Forecast? {
+  if forecast is some(known) and known.before == before and known.after == after {
+    known
+  } else {
+    none
+  }
+}
+
+// It reuses what's still true of the `earlier` forecast.
 pub fn Forecast.new(
   snapshot: Frozen<State>,
   client: Str,
   take before: Outline,
   take after: Outline,
+  earlier: Forecast? = none,
 ) -> Forecast {
   (old_plan, new_plan) = ((copy before).plan(), (copy after).plan())
+  known = of_move(earlier, before, after)
   var verdicts = Map<Text, Bool>()
   for (_, id) in snapshot.acknowledgments.all().under(client).keys() {
-    verdicts[id] = is_unchanged(snapshot.changes, id, old_plan, new_plan)
+    verdicts[id] = known?.verdict(snapshot.changes, id)
+      else is_unchanged(snapshot.changes, id, old_plan, new_plan)
   }
 
   Forecast { snapshot, before, after, verdicts }

@@ -1,5 +1,5 @@
 import server/private_rows { Private }
-import ./acknowledgments
+import ./acknowledgments { max_compared_in_write }
 import ./history { Record }
 import ./names { Name }
 import ./plans
@@ -60,4 +60,21 @@ test "entries that were acknowledged after the forecast are compared too" {
 test "a forecast of a different move is ignored" {
   expect kept(example(), from: "1.0") == []
   expect kept(example(), to: "1.2") == ["early", "late"]
+}
+
+test "a write gives way if too much was acknowledged since the forecast, until that catches up" {
+  var state = example()
+  for number in 0..=max_compared_in_write {
+    put_change(edit state, "{number}", shipped_in: "1.2")
+    expect kept(copy state) == ["early"]
+    acknowledge(edit state, "{number}")
+  }
+
+  expect kept(copy state) fails Outdated {}
+
+  (before, after) = (aiming_at("1.2"), aiming_at("1.1"))
+  earlier = Forecast(Frozen.of(example()), "acme", before, aiming_at(each("1.0", "1.1")))
+  forecast = Forecast(Frozen.of(copy state), "acme", before, after, earlier)
+  acknowledgments.keep_identical(edit state, "acme", before, after, forecast)
+  expect state.acknowledgments.all().keys() == [("acme", "early")]
 }
