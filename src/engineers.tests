@@ -17,3 +17,12 @@ test "the owner appoints and dismisses engineers, and nobody else does" with sce
     expect eve.post("/modules", `{"name":"ledger","title":"Ledger"}`).status() == 403
   })
 }
+
+test "an owner whose account was lost is dismissed by the one who replaces them" with scenarios {
+  with_server(() => {
+    thief = log_in("owner")
+    scenarios.start(["OWNER_NAME=heir", "OWNER_PASSWORD=heir password"])
+    expect log_in("heir").delete("/engineers/{id_of(thief)}").status() == 204
+    expect thief.get("/questions").status() == 403
+  })
+}
