@@ -26,3 +26,21 @@ test "an owner whose account was lost is dismissed by the one who replaces them"
     expect thief.get("/questions").status() == 403
   })
 }
+
+const owners: [Str] = ["owner", "heir", "second_heir"]
+
+test "an owner can dismiss every earlier owner, and no later one" with scenarios {
+  set_time_limit(120s)
+  (caller, subject) = (each(0..3), each(0..3))
+  with_server(() => {
+    // Going back to the first name doesn't make its owner the latest.
+    for name in ["heir", "second_heir", "owner"] {
+      scenarios.start(["OWNER_NAME={name}", "OWNER_PASSWORD={name} password"])
+    }
+
+    (dismisser, dismissed) = (log_in(owners[caller]), log_in(owners[subject]))
+    status = dismisser.delete("/engineers/{id_of(dismissed)}").status()
+    expect (status, dismissed.get("/questions").status())
+      == if subject < caller { (204, 403) } else { (403, 200) }
+  })
+}
