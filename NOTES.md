@@ -48,6 +48,8 @@
 - Clients see the newest question first, and engineers the oldest. A new answer replaces the last.
 - Anyone may sign up, but sees nothing until they're appointed by their account's id. Accounts can't
   be removed or given a new password, so a lost one is dismissed and replaced.
+- To replace the owner, start the service with an unused `OWNER_NAME`. The new owner can dismiss the
+  earlier ones, who keep their rights until then, and can't be dismissed by them.
 - Names of releases, branches and modules are up to 64 of `a-z 0-9 . - _`. A title or a client's name
   may have 200 bytes, a post's body 10,000, an action 2,000, and a question or an answer 4,000.
 - The service holds 1,000 modules, 10,000 releases and 50,000 changes, and answers 507 past those. A

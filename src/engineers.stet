@@ -6,12 +6,20 @@ import server/members
 import server/verbs { Verbs }
 import ./access
 import ./accounts { Person }
-import ./state { database, engineer_role }
+import ./state { database, engineer_role, owner_role }
 
 pub fn add_routes(edit router: http.Router<Text>) {
   router.read("GET /engineers", list)
   router.write("PUT /engineers/:id", appoint)
   router.write("DELETE /engineers/:id", dismiss)
+}
+
+// Does nothing unless OWNER_NAME is new. A new owner outranks the earlier ones, and so can dismiss
+// one whose account was lost.
+pub fn add_owner() {
+  highest = database.members().list().items.map(member => member.role).max() else 0
+  role = max(owner_role, highest + 1)
+  members.add_admin_from_env("OWNER_NAME", "OWNER_PASSWORD", database, role)
 }
 
 data Engineers is Json { engineers: List<Person> }

@@ -23,7 +23,7 @@ import ./notes
 import ./privacy
 import ./questions
 import ./releases
-import ./state { database, engineer_role, owner_role }
+import ./state { database, engineer_role }
 
 // A client's rows can only be read through these functions, which say whom they let in.
 claim never uses private_rows.read_as except [
@@ -61,7 +61,7 @@ pub fn main() {
   // Check the settings first, since opening the data may upgrade it, and that can't be undone.
   http_config.validate(host)
   with saved_state.Store = database.open() {
-    members.add_admin_from_env("OWNER_NAME", "OWNER_PASSWORD", database, role: owner_role)
+    engineers.add_owner()
     cores.each(config.core_count(port), _ => {
       http.serve(
         host,

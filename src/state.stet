@@ -11,7 +11,7 @@ import ./terms { acknowledgment_of, entry_of, is_acknowledged, is_identical, row
 
 // The roles of the vendor's staff. The owner is an engineer too, and everyone else has role 0.
 pub const engineer_role = 1
-pub const owner_role = 2
+pub const owner_role = 2  // Each later owner has a higher one.
 
 // A part of the application, which a client may or may not use.
 pub data Module { title: Text }
