@@ -1,5 +1,7 @@
 import server/scenarios
-import ./scenes { copied, post_change, record, reversed, set_up_catalog, shipped, with_server }
+import ./scenes {
+  add_release, copied, post_change, record, reversed, set_up_catalog, shipped, with_server,
+}
 
 test "an engineer posts a change and corrects it" with scenarios {
   with_server(() => {
@@ -75,5 +77,20 @@ test "a reversal has to reverse something, and say what it leaves" with scenario
     record(eve, id, "2.1", reversed())
     expect eve.put("/changes/{id}/history/2.2", reversed()).status() == 409
     expect eve.delete("/changes/{id}/history/2.0").status() == 409
+  })
+}
+
+test "a post within every limit is accepted when its JSON is escaped" with scenarios {
+  set_time_limit(120s)
+  with_server(() => {
+    eve = set_up_catalog()
+    action = `\u003c`.repeat(2_000)  // Some encoders write every < like this.
+    var records = `{"release":"1.0","event":"shipped"}`
+    for number in 1..max_records {
+      expect add_release(eve, "r{number}", "b{number}", follows: "1.0") == 201
+      records.add(",\{\"release\":\"r{number}\",\"event\":\"reversed\",\"action\":\"{action}\"}")
+    }
+
+    expect eve.post("/changes", with_history(records)).status() == 201
   })
 }
