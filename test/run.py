@@ -35,11 +35,14 @@ class Caller:
         self.connection = http.client.HTTPConnection("127.0.0.1", int(os.environ["PORT"]))
         self.member = member
 
+    def encode(self, body):
+        return json.dumps(body)
+
     def call(self, method, path, body=None, status=200):
         headers = {"content-type": "application/json"}
         if self.member:
             headers["authorization"] = "Bearer " + self.member["token"]
-        self.connection.request(method, path, body and json.dumps(body), headers)
+        self.connection.request(method, path, body and self.encode(body), headers)
         response = self.connection.getresponse()
         reply = response.read()
         assert response.status == status, (method, path, response.status, reply[:300])

@@ -1,0 +1,43 @@
+#!/usr/bin/env python3
+"""Sends the largest body of each kind that the limits allow, with every character escaped."""
+import json
+import re
+
+from run import OWNER, Caller, add_catalog, post, running_server
+
+
+class EscapingCaller(Caller):
+    def encode(self, body):
+        def escape(string):
+            return '"' + "".join(f"\\u{ord(char):04x}" for char in string[1]) + '"'
+
+        return re.sub(r'"([^"]*)"', escape, json.dumps(body))
+
+
+with running_server():
+    owner = Caller().call("POST", "/login", OWNER)
+    ann = Caller().call("POST", "/join", {"name": "ann", "password": "ann's password"})
+    modules = add_catalog(owner, release_count=0)
+    engineer, admin = EscapingCaller(owner), EscapingCaller(ann)
+
+    first, *others = [f"{number:064}" for number in range(100)]
+    engineer.call("POST", "/releases", {"name": first, "branch": first}, 201)
+    for name in others:
+        engineer.call("POST", "/releases", {"name": name, "branch": name, "follows": first}, 201)
+
+    reversal = {"event": "reversed", "action": "r" * 2_000}
+    history = [{"release": name} | reversal for name in others]
+    largest = post(modules, history + [{"release": first, "event": "shipped", "action": None}])
+    saved = engineer.call("POST", "/changes", largest, 201)
+    change = saved.pop("id")
+    assert saved == largest
+    del largest["history"]
+    engineer.call("PATCH", f"/changes/{change}", largest)
+    engineer.call("PUT", f"/changes/{change}/history/{others[0]}", reversal)
+
+    upgrade = {"installed": first, "target": others[0], "modules": modules}
+    client = "/clients/" + engineer.call("POST", "/clients", upgrade | {"name": "n" * 200}, 201)["id"]
+    engineer.call("PUT", f"{client}/administrators/{ann['id']}", status=204)
+    admin.call("PATCH", client, upgrade | {"target": others[1]})
+    question = admin.call("POST", f"{client}/notes/{change}/questions", {"text": "q" * 4_000}, 201)
+    engineer.call("PUT", f"/questions/{question['id']}/answer", {"text": "a" * 4_000})
