@@ -14,10 +14,12 @@ import ./state { database, State }
 pub fn add_routes(edit router: http.Router<Text>) {
   router.read("GET /changes", list)
   router.read("GET /changes/:id", show)
-  router.write("POST /changes", create)
   router.write("PATCH /changes/:id", correct)
   router.write("PUT /changes/:id/history/:release", put_record)
   router.write("DELETE /changes/:id/history/:release", delete_record)
+
+  // The largest change has 290 KB of text, and JSON can take six bytes to write one.
+  router.with(http.Options { max_body: 2 << 20 }, group => group.write("POST /changes", create))
 }
 
 data ChangeView is Json { id: Text, post: Flat<Post>, history: List<Record> }
