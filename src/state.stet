@@ -139,6 +139,7 @@ pub State is saved_state.Stored {
       proved require every key: (Text, Text) { follows_upgrade(before, after, key) }
       proved require every key: (Text, Text) { is_given_knowingly(before, after, tx, key) }
       proved require every id: Text { is_asked_fairly(before, after, id) }
+      proved require every id: Text { has_true_authors(before, after, tx, id) }
     }
   }
 }
@@ -175,6 +176,16 @@ spec fn is_asked_fairly(before: State, after: State, id: Text) -> Bool {
     some(earlier) => earlier.owner == stored.owner
       and row_of(earlier) is some(was)
       and now == Question { ..was, answer: now.answer }
+  }
+}
+
+// A new question names the person who asked it, and only an engineer writes an answer.
+spec fn has_true_authors(before: State, after: State, tx: Tx, id: Text) -> Bool {
+  stored = after.questions.contents().get(id) else return true
+  now = row_of(stored) else return false
+  match before.questions.contents().get(id) {
+    none => now.by == tx.user_id and now.answer is none
+    some(earlier) => tx.role >= engineer_role or row_of(earlier) == now
   }
 }
 
