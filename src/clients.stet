@@ -112,6 +112,8 @@ fn save_client(edit state: State, viewer: Viewer, row: Client, forecast: Forecas
     acknowledgments: state.acknowledgments,
   })
 
+  claim if succeeds { upgrade_of(state, id) == row.upgrade }
+
   spec is_same_upgrade = upgrade_of(old state, id) == row.upgrade
   claim if succeeds {
     every key: (Text, Text) {
@@ -131,7 +133,6 @@ fn save_client(edit state: State, viewer: Viewer, row: Client, forecast: Forecas
   }
 
   state.clients.put(client, Private(client, row))
-  prove upgrade_of(state, client) == row.upgrade
 }
 
 fn foresee(

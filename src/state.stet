@@ -138,6 +138,7 @@ pub State is saved_state.Stored {
     if not tx.skips_proof {
       proved require every key: (Text, Text) { follows_upgrade(before, after, key) }
       proved require every key: (Text, Text) { is_given_knowingly(before, after, tx, key) }
+      proved require every client: Text { names_known_releases(before, after, client) }
       proved require every id: Text { is_asked_fairly(before, after, id) }
       proved require every id: Text { has_true_authors(before, after, tx, id) }
     }
@@ -163,6 +164,14 @@ spec fn is_given_knowingly(before: State, after: State, tx: Tx, key: (Text, Text
     is_acknowledged(after, client, change)
       and acknowledgment_of(after, client, change)?.by == tx.user_id
       and before.administrators.has((client, tx.user_id))
+  }
+}
+
+// A client with an unknown release could neither read its notes nor change its upgrade.
+spec fn names_known_releases(before: State, after: State, client: Text) -> Bool {
+  if upgrade_of(after, client) is some(upgrade) and upgrade_of(before, client) != upgrade {
+    releases = after.releases.contents()
+    releases.has(upgrade.installed) and releases.has(upgrade.target)
   }
 }
 
@@ -218,6 +227,11 @@ fn State.uses_release(self, name: Str) -> Bool {
 }
 
 fn history_rules(before: State, after: State, edit tx: Tx) {
+  // Every client's list of questions looks up the change of each one.
+  stays = after.changes.all_changes(before.changes, (_, _, now) => now is not none)
+  kept_stays = tx.keeps_rule("a change is never removed", stays)
+  proved require kept_stays
+
   is_placed = after.changes.all_new_values(
     before.changes,
     change => change.history,

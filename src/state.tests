@@ -59,6 +59,10 @@ test "releases stay a tree" {
   expect by_engineer(state => state.releases.remove("1.0")) == "That release is in use."
 }
 
+test "a change is never removed" {
+  expect by_engineer(state => state.changes.remove("rounding")) == "a change is never removed"
+}
+
 fn record_history(history: List<Record>) -> Text {
   by_engineer(state => _ = state.changes.update("rounding", change => change.history = history))
 }
