@@ -45,6 +45,7 @@ fn show(caller: SignedIn<Text>, request: Request, client: Str, change: Str) -> E
 }
 
 fn page_of_notes(state: State, caller: SignedIn<Text>, client: Str, wanted: Wanted) -> Notes {
+  claim succeeds == may_view(state, caller, client)
   claim if succeeds {
     upgrade_of(state, client) is some(upgrade)
       and result.installed == upgrade.installed
