@@ -9,6 +9,7 @@ import ./entries { Entry }
 import ./forecasts { Forecast, is_unchanged, Outdated }
 import ./plans { Outline }
 import ./state { Acknowledgment, database, State }
+import ./terms { entry_of }
 
 pub fn add_routes(edit router: http.Router<Text>) {
   router.write("PUT /clients/:client/notes/:change/acknowledgment", acknowledge)
@@ -91,21 +92,32 @@ fn acknowledge(
 ) -> Response {
   database.write(request, caller, (state, tx) => {
     viewer = access.administrator_for(state, tx, client)
-    entry = viewer.entry(state, change)
-    if seen.version != entry.version() {
-      fail error.conflict("the entry has changed, so read it again", code: "changed")
-    }
-
-    if entry.actions.is_empty() {
-      fail error.conflict("it requires no action", code: "no_action")
-    }
-
+    entry = entry_to_acknowledge(state, viewer, change, seen)
     if receipt(state, viewer, change, entry) is some(earlier) { return http.json_of(200, earlier) }
 
     saved = Acknowledgment { version: seen.version, by: tx.user_id, at: tx.now }
     state.acknowledgments.put((client, change), Private(client, saved))
     http.json_of(200, Receipt { by: saved.by, at: saved.at })
   })
+}
+
+fn entry_to_acknowledge(state: State, viewer: Viewer, change: Str, seen: Seen) -> Entry {
+  // Nobody acknowledges words that they weren't shown, and nobody is refused without cause.
+  spec current = entry_of(state, viewer.client_id(), change)
+  claim succeeds
+    == (current is some(shown) and shown.version() == seen.version and shown.actions.size > 0)
+  claim if succeeds { current == result }
+
+  entry = viewer.entry(state, change)
+  if seen.version != entry.version() {
+    fail error.conflict("the entry has changed, so read it again", code: "changed")
+  }
+
+  if entry.actions.is_empty() {
+    fail error.conflict("it requires no action", code: "no_action")
+  }
+
+  entry
 }
 
 fn withdraw(caller: SignedIn<Text>, request: Request, client: Str, change: Str) -> Response {
