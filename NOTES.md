@@ -9,6 +9,17 @@
    that brings the change. So moving the target from a branch that has a copy to one that has the
    original asks for a new acknowledgment, and so does an engineer's edit, even of a typo.
 3. **May a client know who else asked?** Here it may not. It sees the question and its answer.
+4. **Should a client be held to the releases and modules that it really has?** Here its administrators
+   may name any. So they can face any shipped change, and read its post and questions, or ask one.
+   The alternative is for only engineers to set the installed release and the modules.
+5. **May an engineer be a client's administrator?** Here one may appoint themselves, and then
+   acknowledge for the client under their own id. The alternative is to refuse staff accounts.
+6. **Should sign-up be open?** Here it's limited to 600 an hour from one address, with no total, and
+   accounts are never removed. So many addresses could in time fill the memory. The alternative is
+   for engineers to create accounts.
+7. **May a page be empty and still have a `next`?** Here a list searches until its page is full, which
+   near the limits can take much of a request's 30 s (README.md). The alternative is to stop early,
+   but a caller who took an empty page for the end could then miss a required action.
 
 ## Rules that must always hold
 1. A fix that we already have is never presented as new, however it reached our branch.
@@ -20,7 +31,7 @@
 5. A question reaches the clients who face that change, and no other client.
 6. No other client can see or change our releases, modules or acknowledgments, or learn that a
    question is ours.
-7. Only engineers change the record of releases and changes.
+7. Only engineers change the record of releases and changes, or answer a question.
 
 ## Other rules
 - A release has what the release that it follows had, apart from its own records. Names and dates

@@ -95,30 +95,38 @@ trust the store and sign-in.
   left on the way and a new change's own, in release order, and no others (2, 3).
 - It shows as acknowledged exactly when the client has acknowledged its present `version`. Two
   different entries only have the same version if SHA-256 collides (4).
+- The check before an acknowledgment passes exactly when the entry has an action, and the version that
+  was sent is its present one (4).
 - A question is shown exactly when it's the client's own, or the client faces its change (5).
 - Those, and a client's upgrade, are open to its administrators and engineers, and nobody else (6).
 - Anyone else gets the same upgrade, entry, question or refusal whatever that client does to its
   upgrade or acknowledgments. Another client's question looks the same whoever asked it (6).
 
 These proofs stop at one entry or one question. That a list goes through every row and pages them,
-and that a route passes in the real caller and the path's client and sends the result, is only tested.
+and that a route passes in the real caller, client and version and sends the result, is only tested.
 
 **Proved of every write,** including any route that's added later:
 - A change of upgrade keeps the acknowledgments of identical entries, and removes the client's others.
   A new acknowledgment is of the entry as it then reads, and names the administrator who gave it (4).
-- A new question is about a change that its client faces, and only its answer is ever edited (5).
+- A new question is about a change that its client faces, names the person who asked, and has no
+  answer. Only its answer is ever edited, and only by an engineer (5, 7).
+- A client is only given releases that exist.
 - Only a client's administrators change its upgrade and acknowledgments, or ask in its name. Only
   they and engineers edit or remove its questions (6).
 - Only engineers add clients, or change modules, releases, changes and administrators (7).
-- A release is added below the one that it follows, and never moves.
+- A release is added below the one that it follows, and never moves. A change is never removed.
 
 The last three are also checked on every write.
+
+**Proved of the code that saves an upgrade:** saving the same one again drops no acknowledgment, and
+dropping acknowledgments compares at most 100 entries while other writes wait. If more are left to
+compare, the request does that first and tries again. That it then succeeds is only tested.
 
 **Only checked on every write:** a release that's in use stays; each of a change's records is for a
 different, known release; every reversal reverses something; and the quota of questions.
 
 **Only tested:** that a valid write is accepted, and saves what was sent; sign-in, and that only the
-owner appoints engineers; and races, crashes and disk faults.
+owner appoints engineers; replacing the owner; and races, crashes and disk faults.
 - src/model.tests compares the whole server with a plain model of two clients and two changes, with
   modules, edits, acknowledgments, questions and paging.
 - src/privacy.tests runs the server twice, with one client's upgrade, acknowledgment or question
@@ -137,3 +145,10 @@ target or a search of the whole notes under a second.
 slow/heaviest.py gives each of those changes 50 leftover actions and 1,000 modules, for 9 GB in all. A
 change of target then took about 10 s, and held up other writes for half a second at most. A search of
 the whole notes took about 15 s.
+
+slow/overlapping.py sends three changes of target at once, with 14,000 such entries. They were all saved
+in about 6 s.
+
+Measured by hand: a client's list of questions may go through every client's, at 0.3 s for 10,000 about
+the largest change. Posting a change with 99 reversals, each 9,900 releases deep, holds up other writes
+for 0.6 s, and the store allows a write about 1 s.
