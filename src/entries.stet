@@ -3,7 +3,8 @@ import codec
 import json { Json }
 import sha256
 import ./history {
-  Impact, Journey, Record, Status, has_change, is_cause, is_no_later, leaves_action,
+  Impact, Journey, Lineage, Record, Status, has_change, is_arrival, is_cause, is_no_later,
+  leaves_action,
 }
 import ./posts { Change, Kind, Post }
 
@@ -48,9 +49,11 @@ spec fn shows_post(entry: Entry, post: Post) -> Bool {
     and entry.modules == post.modules
 }
 
-// A change's own action is only for those who gain it.
-spec fn is_own_action(post: Post, entry: Entry, action: Action) -> Bool {
-  entry.status is :new and entry.release == action.release and post.action == action.text
+// The post's own action, at the release since which the target has had the change without a break.
+spec fn is_own_action(target: Lineage, change: Change, action: Action) -> Bool {
+  change.post.action == action.text and any record in change.history {
+    record.release == action.release and is_arrival(target, change.history, record)
+  }
 }
 
 spec fn is_leftover(journey: Journey, history: [Record], action: Action) -> Bool {
@@ -73,6 +76,7 @@ pub fn Plan.entry(self, change: Change) -> Entry? {
   spec will_have = has_change(@journey.target, change.history)
   spec is_used = concerns(self, change.post)
   spec left_action = any record in change.history { leaves_action(@journey, record) }
+  spec target_needs_action = will_have and change.post.action is not none
 
   claim (result is not none) == (is_used and (had != will_have or left_action))
   claim (result?.status == :new) == (is_used and will_have and not had)
@@ -89,21 +93,35 @@ pub fn Plan.entry(self, change: Change) -> Entry? {
     }
   }
 
-  claim if result is some(entry) and entry.status is :new and change.post.action is some(text) {
-    entry.actions.any(action => action.text == text)
+  claim if result is some(entry) and target_needs_action {
+    entry.actions.last() is some(last)
+      and is_own_action(@journey.target, change, last)
+      and (if entry.status is :new { entry.release == last.release })
+  }
+
+  // Whoever follows their notes is never left having undone what their target needs.
+  claim every record in change.history {
+    if is_used and target_needs_action and leaves_action(@journey, record) {
+      result is some(entry)
+        and entry.actions.last() is some(last)
+        and change.post.action == last.text
+        and is_no_later(@journey.target, record.release, last.release)
+        and last.release != record.release
+    }
   }
 
   // Nothing else is asked of the client, and nothing is asked twice.
   claim if result is some(entry) {
     every action in entry.actions {
-      is_own_action(change.post, entry, action) or is_leftover(@journey, change.history, action)
+      is_own_action(@journey.target, change, action)
+        or is_leftover(@journey, change.history, action)
     }
   }
 
   claim if result is some(entry) {
     entry.actions.size
       == change.history.count(record => leaves_action(@journey, record))
-        + (if entry.status is :new and change.post.action is not none { 1 } else { 0 })
+        + (if target_needs_action { 1 } else { 0 })
   }
 
   claim if result is some(entry) {

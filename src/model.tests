@@ -115,7 +115,7 @@ fn Model.entry(self, who: Int, what: Int) -> Entry? {
   left = crossed.filter(step => change.marks.get(step) == :reversed_leaving_action)
   var actions = left.map(step => Action { release: "r{step}", text: "clean up {step}" })
   if had == will_have and actions.is_empty() { return none }
-  if will_have and not had and change.wording.action() is some(text) {
+  if will_have and change.wording.action() is some(text) {
     actions.push(Action { release: since else panic("it arrived somewhere"), text })
   }
 
