@@ -1,10 +1,6 @@
 # Notes
 
 ## Open questions
-1. **When does a reversed change "leave" a required action?** The spec doesn't say who decides.
-   Here the engineer who records the reversal does, by writing the action that it leaves. The
-   change's own action is only asked of clients who gain the change. So that nothing is dropped by
-   oversight, every reversal has to give an action or an explicit null.
 2. **How identical is "identical"?** Here it's everything that the entry shows, including the release
    that brings the change. So moving the target from a branch that has a copy to one that has the
    original asks for a new acknowledgment, and so does an engineer's edit, even of a typo.
@@ -32,6 +28,8 @@
 6. No other client can see or change our releases, modules or acknowledgments, or learn that a
    question is ours.
 7. Only engineers change the record of releases and changes, or answer a question.
+8. If our target has a change and we're given an action that its reversal left, we're also given the
+   change's own action, if it has one, after that.
 
 ## Other rules
 - A release has what the release that it follows had, apart from its own records. Names and dates
@@ -43,8 +41,12 @@
 - Changes aren't deleted. One that has no records is in nobody's notes.
 - A post with no modules concerns every client. Lost features are listed as lost fixes are.
 - Any release may be the target, even the installed one or an earlier one.
-- A reversal's action is required of everyone who upgrades through it, even if they never had the
-  change, or already met a similar reversal on their own branch.
+- The engineer who records a reversal says what action it leaves, or gives an explicit null. That
+  action is required of everyone who upgrades through it, even if they never had the change, or
+  already met a similar reversal on their own branch.
+- A change's own action is asked of those who gain the change, and of those who have it in both
+  releases if a reversal on the way left an action. It comes once, and last, and names the release
+  since which the target has had the change without a break. It's never asked if the target lacks it.
 - Entries are in the order that their changes were posted. An entry's actions are in release order.
 - An acknowledgment covers all of an entry's actions, for the whole client. An entry with no actions
   can't be acknowledged. Acknowledging again keeps the first name and time.

@@ -80,6 +80,10 @@ Each entry in the notes has the post, the `actions` that this upgrade requires, 
 | `lost` | The installed release has it, and the target doesn't | The one that reversed it, or null if it never reached the target |
 | `action_only` | Nothing is gained or lost, but a reversal on the way left an action | null |
 
+The `actions` are those that reversals on the way left, and then the post's own if the target has the
+change. So a client who keeps a fix that was reversed and shipped again may be told "Turn off rounding"
+at 2.1, and then "Turn on rounding" at 2.2.
+
 ## What's proved, and what isn't
 
 The numbers are those of the rules in NOTES.md. The proofs cover calls that don't panic, and they
@@ -92,7 +96,10 @@ trust the store and sign-in.
   doesn't, and `lost` exactly the other way round. Any other change is left out, unless a reversal on
   the way left an action (1 to 3).
 - An entry shows the post as it was written, and the right `release`. Its actions are those that were
-  left on the way and a new change's own, in release order, and no others (2, 3).
+  left on the way and, if the target has the change, the post's own, in release order, and no others
+  (2, 3).
+- That own action comes once, and last, after every action that a reversal left. It names the release
+  since which the target has had the change without a break (8).
 - It shows as acknowledged exactly when the client has acknowledged its present `version`. Two
   different entries only have the same version if SHA-256 collides (4).
 - The check before an acknowledgment passes exactly when the entry has an action, and the version that

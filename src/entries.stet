@@ -141,8 +141,9 @@ pub fn Plan.entry(self, change: Change) -> Entry? {
     Action { release: record.release, text: record.action else panic("a leftover has an action") }
   })
 
-  if impact.status is :new and action is some(text) {
-    actions.push(Action { release: impact.release else panic("a new change has a release"), text })
+  // A client who already had the change needs this too, since a leftover may have undone it.
+  if impact.arrival is some(release) and action is some(text) {
+    actions.push(Action { release, text })
   }
 
   Entry { status: impact.status, release: impact.release, kind, title, body, modules, actions }

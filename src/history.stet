@@ -21,8 +21,9 @@ pub type Status = new | lost | action_only
 
 // `release` is the one that brings a new change, or that reverses a lost one. It's none for a
 // change that's lost because it never reached the target. `leftovers` are the reversals on the way
-// that left an action, earliest first.
-pub data Impact { status: Status, release: Name?, leftovers: List<Record> }
+// that left an action, earliest first. `arrival` is the release since which the target has had the
+// change without a break, or none if the target lacks it.
+pub data Impact { status: Status, release: Name?, leftovers: List<Record>, arrival: Name? }
 
 // A release has a change if it was shipped or copied there or earlier, and not reversed since.
 pub spec fn has_change(line: Lineage, history: [Record]) -> Bool {
@@ -139,12 +140,13 @@ pub fn Journey.impact(self, history: [Record]) -> Impact? {
   claim if result is some(impact) { is_cause(@target, history, impact.status, impact.release) }
 
   leftovers = @leftovers(history)
-  match (@installed.arrival(history), @target.arrival(history)) {
-    (none, some(arrival)) => Impact { status: :new, release: arrival.release, leftovers }
+  arrival = @target.arrival(history)?.release
+  match (@installed.arrival(history), arrival) {
+    (none, some(_)) => Impact { status: :new, release: arrival, leftovers, arrival }
     (some(_), none) => {
-      Impact { status: :lost, release: @target.last_reversal(history)?.release, leftovers }
+      Impact { status: :lost, release: @target.last_reversal(history)?.release, leftovers, arrival }
     }
     _ if leftovers.is_empty() => none
-    _ => Impact { status: :action_only, release: none, leftovers }
+    _ => Impact { status: :action_only, release: none, leftovers, arrival }
   }
 }

@@ -165,6 +165,14 @@ def main(release_count=300, change_count=500, question_count=200):
         admin.call("PATCH", client, {"target": "r1"})
         assert admin.call("GET", seen[0][0])["acknowledged"] is None
 
+        first, last = f"r{release_count - 100}", f"r{release_count - 2}"
+        admin.call("PATCH", client, {"installed": first, "target": last})
+        with timed("find the one change that's kept through 49 reversals"):
+            [entry] = admin.call("GET", f"{client}/notes")["items"]
+        assert (entry["status"], len(entry["actions"])) == ("action_only", 50)
+        assert entry["actions"][-1] == {"release": last, "text": largest["action"]}
+        acknowledge(admin, (f"{client}/notes/{change}", entry["version"]))
+
         server.terminate()
         assert server.wait(60) == 0, "the server didn't stop cleanly"
 
