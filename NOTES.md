@@ -1,22 +1,5 @@
 # Notes
 
-## Open questions
-2. **How identical is "identical"?** Here it's everything that the entry shows, including the release
-   that brings the change. So moving the target from a branch that has a copy to one that has the
-   original asks for a new acknowledgment, and so does an engineer's edit, even of a typo.
-3. **May a client know who else asked?** Here it may not. It sees the question and its answer.
-4. **Should a client be held to the releases and modules that it really has?** Here its administrators
-   may name any. So they can face any shipped change, and read its post and questions, or ask one.
-   The alternative is for only engineers to set the installed release and the modules.
-5. **May an engineer be a client's administrator?** Here one may appoint themselves, and then
-   acknowledge for the client under their own id. The alternative is to refuse staff accounts.
-6. **Should sign-up be open?** Here it's limited to 600 an hour from one address, with no total, and
-   accounts are never removed. So many addresses could in time fill the memory. The alternative is
-   for engineers to create accounts.
-7. **May a page be empty and still have a `next`?** Here a list searches until its page is full, which
-   near the limits can take much of a request's 30 s (README.md). The alternative is to stop early,
-   but a caller who took an empty page for the end could then miss a required action.
-
 ## Rules that must always hold
 1. A fix that we already have is never presented as new, however it reached our branch.
 2. We're told of everything that we'd gain or lose in the modules that we use.
@@ -50,6 +33,9 @@
 - Entries are in the order that their changes were posted. An entry's actions are in release order.
 - An acknowledgment covers all of an entry's actions, for the whole client. An entry with no actions
   can't be acknowledged. Acknowledging again keeps the first name and time.
+- Entries are identical if everything that they show is, including their releases. So moving the
+  target from a branch that has a copy to one that has the original asks for a new acknowledgment, and
+  so does an engineer's edit of anything in the entry, even a typo.
 - Changing the installed release or the modules treats acknowledgments as changing the target does.
   Those that are dropped don't come back. One that an engineer's edit voided counts again if the
   entry goes back to exactly what was acknowledged.
@@ -57,10 +43,15 @@
 - Changes of one client's upgrade that overlap are saved one after another. With thousands of very
   large acknowledged entries, one that hasn't had its turn in 30 s gets 503, and can be sent again.
 - A client faces a change while it has an entry for it, of any status. It can only ask about those,
-  and always sees its own questions. Engineers see who asked.
+  and always sees its own questions. Engineers see who asked, and other clients never do (rule 6).
+- A client's administrators may name any releases and modules, whatever the client really has.
+- An engineer may be a client's administrator, and may appoint themselves. The list of administrators
+  and each acknowledgment show who acted.
 - Clients see the newest question first, and engineers the oldest. A new answer replaces the last.
-- Anyone may sign up, but sees nothing until they're appointed by their account's id. Accounts can't
-  be removed or given a new password, so a lost one is dismissed and replaced.
+- A page is never empty while it has a `next`, however far a list has to search to fill it.
+- Anyone may sign up, but sees nothing until they're appointed by their account's id. Sign-ups are
+  limited for each address (README.md), and not in total. Accounts can't be removed or given a new
+  password, so a lost one is dismissed and replaced.
 - To replace the owner, start the service with an unused `OWNER_NAME`. The new owner can dismiss the
   earlier ones, who keep their rights until then, and can't be dismissed by them.
 - Names of releases, branches and modules are up to 64 of `a-z 0-9 . - _`. A title or a client's name

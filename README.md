@@ -43,6 +43,13 @@ api $ann PUT $acme/notes/$change/acknowledgment "{\"version\":\"$version\"}"
 api $ann POST $acme/notes/$change/questions '{"text":"Are closed pay runs affected?"}'
 ```
 
+**Put nothing confidential in a question or its answer.** A client's administrators may name any
+releases and modules, so any client could come to read either one.
+
+**Sign-up is open, and the number of accounts has no limit.** One address may sign up 600 times an
+hour: it can use all 600 at once, and gets one back every 6 s. Past that it gets 429. Accounts are never
+removed, so enough sign-ups could in time fill the memory.
+
 ## Routes
 
 Bodies are JSON, and a `?` marks a field that may be left out. A long list is `{items, next}`, and
@@ -132,8 +139,9 @@ compare, the request does that first and tries again. That it then succeeds is o
 **Only checked on every write:** a release that's in use stays; each of a change's records is for a
 different, known release; every reversal reverses something; and the quota of questions.
 
-**Only tested:** that a valid write is accepted, and saves what was sent; sign-in, and that only the
-owner appoints engineers; replacing the owner; and races, crashes and disk faults.
+**Only tested:** that a valid write is accepted, and saves what was sent; sign-in, the limit on
+sign-ups, and that only the owner appoints engineers; replacing the owner; and races, crashes and disk
+faults.
 - src/model.tests compares the whole server with a plain model of two clients and two changes, with
   modules, edits, acknowledgments, questions and paging.
 - src/privacy.tests runs the server twice, with one client's upgrade, acknowledgment or question

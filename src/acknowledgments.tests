@@ -1,7 +1,8 @@
 import tasks
 import server/scenarios
 import ./scenes {
-  add_client, copied, id_of, post_change, record, reversed, set_up_catalog, shipped, with_server,
+  Account, add_client, copied, id_of, post_change, record, reversed, set_up_catalog, shipped,
+  with_server,
 }
 
 test "an acknowledgment is for one client, and can be withdrawn" with scenarios {
@@ -25,6 +26,21 @@ test "an acknowledgment is for one client, and can be withdrawn" with scenarios 
     expect eve.delete(path).status() == 403 and bolt.admin.delete(path).status() == 404
     expect acme.admin.delete(path).status() == 204
     expect not acme.is_acknowledged(id)
+  })
+}
+
+test "an engineer who is made an administrator acknowledges in their own name" with scenarios {
+  with_server(() => {
+    eve = set_up_catalog()
+    id = post_change(eve, "Tax", action: "Recalculate")
+    record(eve, id, "1.1", shipped)
+    acme = add_client(eve, "acme", "1.0", "1.1")
+    expect eve.put("{acme.path}/administrators/{id_of(eve)}", "").status() == 204
+    expect acme.admin.get("{acme.path}/administrators").contains(id_of(eve))
+
+    as_eve = Account { ..acme, admin: eve }
+    expect as_eve.acknowledge(id, acme.version(id)).status() == 200
+    expect acme.entry(id).text_at("acknowledged.by") == id_of(eve)
   })
 }
 

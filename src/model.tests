@@ -243,6 +243,7 @@ fn read_all<T: Json + Owned + Copy>(account: Account, path: Str, limit: Int) -> 
     page = json.decode<Page<T>>(reply.body)
     items.extend(page.items)
     from = page.next else return items
+    expect not page.items.is_empty()
   }
 }
 
