@@ -13,6 +13,10 @@
 7. Only engineers change the record of releases and changes, or answer a question.
 8. If our target has a change and we're given an action that its reversal left, we're also given the
    change's own action, if it has one, after that.
+9. What we're shown for a target, in a preview or in its counts, is exactly what we'd get by choosing
+   it then.
+10. Looking at targets changes nothing: not our target, our acknowledgments or the questions that
+    reach us.
 
 ## Other rules
 - A release has what the release that it follows had, apart from its own records. Names and dates
@@ -42,8 +46,15 @@
 - Saving an upgrade exactly as it is, with its modules in the same order, drops no acknowledgment.
 - Changes of one client's upgrade that overlap are saved one after another. With thousands of very
   large acknowledged entries, one that hasn't had its turn in 30 s gets 503, and can be sent again.
-- A client faces a change while it has an entry for it, of any status. It can only ask about those,
-  and always sees its own questions. Engineers see who asked, and other clients never do (rule 6).
+- A preview only shows an entry as acknowledged if it's acknowledged now, and is identical under both
+  targets. One that an edit voided isn't, even in a preview that has the very version that was read.
+- A lost entry is `missing` unless a release on the way reverses it. The way is the target and its
+  ancestors, less the installed release and its ancestors.
+- An unknown `target`, `branch` or `has` gets 400, however it's spelled, but only for a caller who may
+  read the notes. An empty one counts as left out. A branch is known while it has a release.
+- A client faces a change while it has an entry for it, of any status, under its saved target. It can
+  only acknowledge or ask about those, and always sees its own questions. Engineers see who asked, and
+  other clients never do (rule 6).
 - A client's administrators may name any releases and modules, whatever the client really has.
 - An engineer may be a client's administrator, and may appoint themselves. The list of administrators
   and each acknowledgment show who acted.
