@@ -104,15 +104,21 @@ fn Model.makes_sense(self, change: Change) -> Bool {
   })
 }
 
-fn Model.entry(self, who: Int, what: Int) -> Entry? {
+fn Model.entry(self, who: Int, what: Int) -> Entry? { @entry_at(who, what, @clients[who].target) }
+
+// Returns the releases on the way to this target.
+fn Model.way(self, who: Int, target: Int) -> List<Int> {
+  @path(target).filter(step => not @path(@clients[who].installed).has(step))
+}
+
+fn Model.entry_at(self, who: Int, what: Int, target: Int) -> Entry? {
   (client, change) = (@clients[who], @changes[what])
   modules = change.wording.modules.names()
   if modules != [] and not modules.any(name => client.modules.names().has(name)) { return none }
 
   (had, _) = @replay(change, client.installed)
-  (will_have, since) = @replay(change, client.target)
-  crossed = @path(client.target).filter(step => not @path(client.installed).has(step))
-  left = crossed.filter(step => change.marks.get(step) == :reversed_leaving_action)
+  (will_have, since) = @replay(change, target)
+  left = @way(who, target).filter(step => change.marks.get(step) == :reversed_leaving_action)
   var actions = left.map(step => Action { release: "r{step}", text: "clean up {step}" })
   if had == will_have and actions.is_empty() { return none }
   if will_have and change.wording.action() is some(text) {
@@ -185,8 +191,10 @@ fn Model.as_client(edit self, who: Int, step: ClientStep) {
       expect account.admin.patch(account.path, patch).status() == 200
     }
     :aim_at(release) => {
+      preview = account.admin.get("{account.path}/notes?target=r{release}").body
       @clients[who].target = release
       account.set_target("r{release}")
+      expect account.admin.get("{account.path}/notes").body == preview
     }
     :use_modules(modules) => {
       @clients[who].modules = modules
@@ -257,6 +265,21 @@ fn Model.compare_notes(self, who: Int, page_size: Int = 100) {
   expect shown.all(
     item => (item.acknowledged is not none) == @is_acknowledged(who, item.entry.value)
   )
+}
+
+fn Model.would_be_acknowledged(self, who: Int, what: Int, target: Int) -> Bool {
+  entry = @entry_at(who, what, target) else return false
+  @entry(who, what) == entry and @is_acknowledged(who, entry)
+}
+
+fn Model.compare_previews(self, who: Int) {
+  for target in 0..=5 {
+    shown = read_all<ShownEntry>(@clients[who].account, "/notes?target=r{target}&", 1)
+    expect shown.map(item => (item.entry.value, item.acknowledged is not none))
+      == [0, 1].filter_map(what => {
+        (try @entry_at(who, what, target), @would_be_acknowledged(who, what, target))
+      })
+  }
 }
 
 fn Model.questions_reaching(self, who: Int) -> List<ShownQuestion> {
@@ -349,7 +372,10 @@ test "the server agrees with the model" (shape: [Number; 5], histories: [History
       }
     }
 
-    for who in 0..=1 { model.compare_narrower_reads(who) }
+    for who in 0..=1 {
+      model.compare_previews(who)
+      model.compare_narrower_reads(who)
+    }
 
     // However few the steps were, every upgrade is then compared, each just after acknowledgments.
     for installed in 0..=5 {

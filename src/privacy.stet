@@ -8,13 +8,14 @@ import ./access { Notebook, SharedQuestion }
 import ./clients { ClientView }
 import ./notes { EntryView, Wanted }
 import ./posts { Change }
+import ./previews { Preview }
 import ./state { Acknowledgment, Client, engineer_role, Question, State }
 import ./terms { row_of }
 
 // Each read of a client's rows. Add a case for each new one.
 pub type Read =
   | upgrade
-  | entry(change: Text)
+  | entry(target: Text?, change: Text)
   | row_of_notes(wanted: Wanted, id: Text, change: Change)
   | row_of_questions(id: Text, stored: Private<Question>)
 
@@ -27,10 +28,10 @@ type Outcome =
 fn reply_to(state: State, caller: SignedIn<Text>, client: Str, asked: Read) -> Outcome {
   match asked {
     :upgrade => :upgrade(clients.view_for(state, caller, client))
-    :entry(change) => :entry(notes.one_entry(state, caller, client, change))
+    :entry(target, change) => :entry(notes.one_entry(state, caller, client, target, change))
     :row_of_notes(wanted, id, change) => {
       viewer = access.viewer_for(state, caller, client)
-      :entry(notes.listed(viewer.notebook(state), wanted, id, change))
+      :entry(notes.listed(Preview(state, viewer, wanted.target), wanted, id, change))
     }
     :row_of_questions(id, stored) => {
       viewer = access.viewer_for(state, caller, client)

@@ -32,6 +32,9 @@ fn Cast.carry_on(self, edit worlds: Worlds) {
     "{@bolt.path}/questions?limit=2",
     "{@bolt.path}/notes/{@shared}/questions?limit=1",
     "{@bolt.path}/notes?unacknowledged=true",
+    "{@bolt.path}/notes?target=2.2",
+    "{@bolt.path}/notes/{@hidden}?target=2.2",
+    "{@acme.path}/notes?target=2.2",
   ])
 }
 

@@ -2,6 +2,7 @@
 // may read any client's, since a spec function never runs.
 import server/private_rows { Private }
 import ./entries { Entry, Plan }
+import ./names { Name }
 import ./plans
 import ./state { Acknowledgment, State, Upgrade }
 
@@ -42,4 +43,30 @@ pub spec fn is_acknowledged(state: State, client: Str, change: Str) -> Bool {
 // Whether the client has an entry for this change in both states, and they're identical.
 pub spec fn is_identical(before: State, after: State, client: Str, change: Str) -> Bool {
   entry_of(before, client, change) is some(entry) and entry_of(after, client, change) == entry
+}
+
+// The terms below are for a preview, where a `target` of none stands for the saved one.
+pub spec fn is_known_target(state: State, target: Text?) -> Bool {
+  if target is some(text) { Name.of(text) is some(name) and state.releases.has(name) }
+}
+
+pub spec fn plan_at(state: State, client: Str, target: Text?) -> Plan? {
+  text = target else return plan_of(state, client)
+  upgrade = Upgrade { ..try upgrade_of(state, client), target: try Name.of(text) }
+  if plans.plan_for(state.releases, upgrade) returns _ {
+    plans.plan_for(state.releases, upgrade)
+  } else {
+    none
+  }
+}
+
+pub spec fn entry_at(state: State, client: Str, target: Text?, change: Str) -> Entry? {
+  (plan, row) = (try plan_at(state, client, target), try state.changes.contents().get(change))
+  if plan.entry(row) returns _ { plan.entry(row) } else { none }
+}
+
+// Whether the entry is acknowledged now, and would be identical with this target.
+pub spec fn stays_acknowledged(state: State, client: Str, target: Text?, change: Str) -> Bool {
+  is_acknowledged(state, client, change)
+    and entry_at(state, client, target, change) == entry_of(state, client, change)
 }

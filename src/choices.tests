@@ -1,0 +1,186 @@
+// An administrator compares targets before choosing one.
+//
+//     1.0 - 1.1 - 1.2
+//              \
+//               2.0 - 2.1 - 2.2 - 2.3
+import json { Json }
+import server/scenarios { Reply, TestClient, anonymous }
+import ./scenes {
+  Account, add_client, add_release, copied, id_of, log_in, post_change, record, reversed, shipped,
+  with_server,
+}
+
+const releases: [Str] = ["1.0", "1.1", "1.2", "2.0", "2.1", "2.2", "2.3"]
+
+// `ids` has each change's id by its title.
+data Cast { eve: TestClient, acme: Account, ids: Map<Text, Text> = Map() }
+
+fn Cast.post(
+  edit self,
+  title: Str,
+  history: [(Str, Text)],
+  action: Text? = none,
+  module: Str = "payroll",
+) {
+  id = post_change(@eve, title, [module], action)
+  for (release, happening) in history { record(@eve, id, release, happening) }
+  @ids[title] = id
+}
+
+// Acme is going from 1.2 to 2.1, and has acknowledged B, C and D.
+fn set_up() -> Cast {
+  eve = log_in("owner")
+  expect eve.post("/modules", `{"name":"payroll","title":"Payroll"}`).status() == 201
+  expect eve.post("/modules", `{"name":"hr","title":"HR"}`).status() == 201
+  expect eve.post("/releases", `{"name":"1.0","branch":"1.x"}`).status() == 201
+  for at in 1..releases.size {
+    follows = if releases[at] == "2.0" { "1.1" } else { releases[at - 1] }
+    expect add_release(eve, releases[at], "{releases[at][..2]}x", follows) == 201
+  }
+
+  var cast = Cast { eve, acme: add_client(eve, "acme", "1.2", "2.1") }
+  cast.post("A", [("1.2", copied), ("2.2", shipped)])
+  cast.post("B", [("2.0", shipped)], action: "Migrate")
+  cast.post("C", [("2.1", shipped), ("2.2", reversed("Off")), ("2.3", shipped)], action: "On")
+  cast.post("D", [("1.0", shipped), ("2.1", reversed("Restore"))])
+  cast.post("E", [("1.0", shipped), ("1.1", reversed()), ("1.2", copied), ("2.3", shipped)])
+  cast.post("F", [("1.2", shipped)], module: "hr")
+  for title in ["B", "C", "D"] {
+    id = cast.ids[title]
+    expect cast.acme.acknowledge(id, cast.acme.version(id)).status() == 200
+  }
+
+  cast
+}
+
+fn Cast.get(self, path: Str) -> Reply { @acme.admin.get("{@acme.path}{path}") }
+
+data Receipt is Json { by: Text }
+data Entry is Json { title: Text, status: Text, acknowledged: Receipt? }
+data Page<T> { items: List<T>, next: Text? }
+Page<T: Json + Owned> is Json
+
+fn Cast.headlines(self, query: Str = "") -> List<Text> {
+  json.decode<Page<Entry>>(@get("/notes{query}").body).items.map(entry => {
+    "{entry.title} {entry.status}{if entry.acknowledged is none { "" } else { " acknowledged" }}"
+  })
+}
+
+test "a preview has the notes for another target" with scenarios {
+  with_server(() => {
+    cast = set_up()
+    preview = cast.get("/notes?target=2.3")
+    expect preview.text_at("installed") == "1.2" and preview.text_at("target") == "2.3"
+    expect cast.headlines("?target=2.3") == ["B new acknowledged", "C new", "D lost acknowledged"]
+    expect preview.text_at("items.0.acknowledged.by") == id_of(cast.acme.admin)
+    expect preview.text_at("items.1.release") == "2.3"
+    expect preview.json_at("items.1.actions")
+      == `[{"release":"2.2","text":"Off"},{"release":"2.3","text":"On"}]`
+
+    expect cast.headlines("?target=2.3&unacknowledged=true") == ["C new"]
+    expect cast.get("/notes/{cast.ids["A"]}?target=2.3").status() == 404
+    expect cast.get("/notes?target=2.1").body == cast.get("/notes").body
+    expect cast.get("/notes?target=").body == cast.get("/notes").body
+  })
+}
+
+test "every way to read a preview gives what choosing that target then gives" with scenarios {
+  with_server(() => {
+    cast = set_up()
+    target = each(releases)
+    second_page = "from={cast.get("/notes?limit=1").text_at("next")}&limit=2&"
+    queries = ["", "limit=1&", second_page, "status=lost&", "unacknowledged=true&"]
+    paths = queries.map(query => "/notes?{query}") + cast.ids.map((_, id) => "/notes/{id}?")
+    previews = paths.map(path => cast.get("{path}target={target}"))
+
+    cast.acme.set_target(target)
+    for at, path in paths {
+      reply = cast.get(path)
+      expect reply.status() == previews[at].status() and reply.body == previews[at].body
+    }
+  })
+}
+
+test "looking at targets changes nothing, and choosing one does" with scenarios {
+  with_server(() => {
+    cast = set_up()
+    before = cast.get("/notes").body
+    for target in releases { expect cast.get("/notes?target={target}").status() == 200 }
+    expect cast.get("").text_at("target") == "2.1" and cast.get("/notes").body == before
+    expect ["B", "C", "D"].all(title => cast.acme.is_acknowledged(cast.ids[title]))
+
+    preview = cast.get("/notes?target=2.3").body
+    cast.acme.set_target("2.3")
+    expect cast.get("/notes").body == preview
+    expect cast.headlines("?target=2.1")
+      == ["A lost", "B new acknowledged", "C new", "D lost acknowledged", "E lost"]
+  })
+}
+
+test "a preview doesn't bring back an acknowledgment that an edit voided" with scenarios {
+  with_server(() => {
+    cast = set_up()
+    b = cast.ids["B"]
+    seen = cast.acme.version(b)
+    record(cast.eve, b, "2.1", reversed("Undo"))
+
+    preview = cast.get("/notes/{b}?target=2.0")
+    expect preview.text_at("version") == seen and preview.json_at("acknowledged") == "null"
+    expect cast.headlines("?target=2.0&unacknowledged=true") == ["B new"]
+  })
+}
+
+test "a preview doesn't make a client face a change" with scenarios {
+  with_server(() => {
+    var cast = set_up()
+    c = "/notes/{cast.ids["C"]}"
+    seen = json.object().put("version", cast.get("{c}?target=2.3").text_at("version")).finish()
+    expect cast.acme.admin.put("{cast.acme.path}{c}/acknowledgment?target=2.3", seen).status()
+      == 409
+
+    cast.post("G", [("2.3", shipped)])
+    g = "/notes/{cast.ids["G"]}"
+    expect add_client(cast.eve, "bolt", "2.0", "2.3").ask(cast.ids["G"], "Why?").status() == 201
+    expect cast.headlines("?target=2.3").has("G new") and cast.get("{g}?target=2.3").status() == 200
+    for query in ["", "?target=2.3"] {
+      expect cast.get("/questions{query}").int_at("items.size") == 0
+      expect cast.get("{g}/questions{query}").status() == 404
+      asked = cast.acme.admin.post("{cast.acme.path}{g}/questions{query}", `{"text":"Why?"}`)
+      expect asked.status() == 404
+    }
+  })
+}
+
+test "only those who may read the notes are told that a name is unknown" with scenarios {
+  with_server(() => {
+    cast = set_up()
+    bolt = add_client(cast.eve, "bolt", "2.0", "2.3").admin
+    refusal = bolt.get("{cast.acme.path}/notes").body
+    for (path, field) in [
+      ("/notes", "target"),
+      ("/notes/{cast.ids["B"]}", "target"),
+      ("/notes/nothing", "target"),
+    ] {
+      for unknown in ["9.9", "Not%20a%00name", "9".repeat(20_000)] {
+        url = "{cast.acme.path}{path}?{field}={unknown}"
+        for reply in [cast.acme.admin.get(url), cast.eve.get(url)] {
+          expect reply.status() == 400 and reply.text_at("message").contains(field)
+        }
+
+        expect bolt.get(url).status() == 404 and bolt.get(url).body == refusal
+      }
+    }
+  })
+}
+
+test "engineers see a client's choices as it does, and other clients don't" with scenarios {
+  with_server(() => {
+    cast = set_up()
+    bolt = add_client(cast.eve, "bolt", "2.0", "2.3").admin
+    for path in ["/notes?target=2.3", "/notes/{cast.ids["B"]}?target=2.3"] {
+      url = "{cast.acme.path}{path}"
+      expect cast.eve.get(url).status() == 200 and cast.eve.get(url).body == cast.get(path).body
+      expect bolt.get(url).status() == 404 and anonymous().get(url).status() == 401
+    }
+  })
+}
