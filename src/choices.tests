@@ -66,6 +66,82 @@ fn Cast.headlines(self, query: Str = "") -> List<Text> {
   })
 }
 
+data Row is Json {
+  release: Text,
+  branch: Text,
+  new: Int,
+  lost: Int,
+  action_only: Int,
+  missing: Int,
+  actions: Int,
+  unacknowledged: Int,
+  dropped: Int,
+}
+
+// Reads the whole list of targets, and returns each row as its fields in order.
+fn Cast.rows(self, filters: Str = "", limit: Int = 100) -> List<Text> {
+  var rows = List<Text>(), from = ""
+  loop {
+    page = json.decode<Page<Row>>(@get("/targets?limit={limit}&from={from}&{filters}").body)
+    for Row {
+      release,
+      branch,
+      new,
+      lost,
+      action_only,
+      missing,
+      actions,
+      unacknowledged,
+      dropped,
+    } in page.items {
+      counts = [new, lost, action_only, missing, actions, unacknowledged, dropped]
+      rows.push("{release} {branch} {counts.map(count => "{count}").join(" ")}")
+    }
+
+    from = page.next else return rows
+    expect page.items.size == limit
+  }
+}
+
+const every_row: List<Text> = [
+  "1.0 1.x 0 1 0 1 0 0 3",
+  "1.1 1.x 0 2 0 2 0 0 3",
+  "1.2 1.x 0 0 0 0 0 0 3",
+  "2.0 2.x 1 2 0 2 1 0 2",
+  "2.1 2.x 2 3 0 2 3 0 0",
+  "2.2 2.x 1 2 1 1 3 1 1",
+  "2.3 2.x 2 1 0 0 4 1 1",
+]
+
+test "the list of targets counts each release's preview" with scenarios {
+  with_server(() => {
+    cast = set_up()
+    expect cast.rows() == every_row and cast.rows(limit: 2) == every_row
+    page = cast.get("/targets?limit=2")
+    expect page.text_at("installed") == "1.2" and page.text_at("target") == "2.1"
+    expect page.json_at("items.0")
+      == `{"release":"1.0","branch":"1.x","new":0,"lost":1,"action_only":0,"missing":1,`
+        + `"actions":0,"unacknowledged":0,"dropped":3}`
+  })
+}
+
+test "targets are in the order of the list of releases" with scenarios {
+  with_server(() => {
+    cast = set_up()
+    for (name, branch, follows) in [
+      ("z", "0.x", "2.2"),
+      ("a", "0.x", "z"),
+      ("1.10", "1.x", "1.2"),
+    ] {
+      expect add_release(cast.eve, name, branch, follows) == 201
+    }
+
+    (catalog, rows) = (cast.eve.get("/releases"), cast.rows(limit: 3))
+    expect rows.size == catalog.int_at("items.size")
+    for at, row in rows { expect row.cut(' ').0 == catalog.text_at("items.{at}.name") }
+  })
+}
+
 test "a preview has the notes for another target" with scenarios {
   with_server(() => {
     cast = set_up()
@@ -106,6 +182,7 @@ test "looking at targets changes nothing, and choosing one does" with scenarios 
     cast = set_up()
     before = cast.get("/notes").body
     for target in releases { expect cast.get("/notes?target={target}").status() == 200 }
+    expect cast.rows() == every_row
     expect cast.get("").text_at("target") == "2.1" and cast.get("/notes").body == before
     expect ["B", "C", "D"].all(title => cast.acme.is_acknowledged(cast.ids[title]))
 
@@ -114,6 +191,7 @@ test "looking at targets changes nothing, and choosing one does" with scenarios 
     expect cast.get("/notes").body == preview
     expect cast.headlines("?target=2.1")
       == ["A lost", "B new acknowledged", "C new", "D lost acknowledged", "E lost"]
+    expect cast.rows().has("2.1 2.x 2 3 0 2 3 1 0")
   })
 }
 
@@ -127,6 +205,7 @@ test "a preview doesn't bring back an acknowledgment that an edit voided" with s
     preview = cast.get("/notes/{b}?target=2.0")
     expect preview.text_at("version") == seen and preview.json_at("acknowledged") == "null"
     expect cast.headlines("?target=2.0&unacknowledged=true") == ["B new"]
+    expect cast.rows().has("2.0 2.x 1 2 0 2 1 1 2")
   })
 }
 
@@ -177,7 +256,7 @@ test "engineers see a client's choices as it does, and other clients don't" with
   with_server(() => {
     cast = set_up()
     bolt = add_client(cast.eve, "bolt", "2.0", "2.3").admin
-    for path in ["/notes?target=2.3", "/notes/{cast.ids["B"]}?target=2.3"] {
+    for path in ["/notes?target=2.3", "/notes/{cast.ids["B"]}?target=2.3", "/targets"] {
       url = "{cast.acme.path}{path}"
       expect cast.eve.get(url).status() == 200 and cast.eve.get(url).body == cast.get(path).body
       expect bolt.get(url).status() == 404 and anonymous().get(url).status() == 401

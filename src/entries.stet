@@ -64,10 +64,13 @@ spec fn is_leftover(journey: Journey, history: [Record], action: Action) -> Bool
   }
 }
 
+pub fn Plan.covers(self, post: Post) -> Bool {
+  post.modules.is_empty() or post.modules.any(name => @modules.has(name))
+}
+
 // Returns none unless the client faces this change.
 pub fn Plan.impact(self, change: Change) -> Impact? {
-  modules = change.post.modules
-  if not modules.is_empty() and not modules.any(name => @modules.has(name)) { return none }
+  if not @covers(change.post) { return none }
   @journey.impact(change.history)
 }
 

@@ -24,6 +24,7 @@ import ./privacy
 import ./questions
 import ./releases
 import ./state { database, engineer_role }
+import ./targets
 
 // A client's rows can only be read through these functions, which say whom they let in.
 claim never uses private_rows.read_as except [
@@ -42,6 +43,7 @@ fn add_routes(edit router: http.Router<Text>) {
   clients.add_routes(edit router)
   administrators.add_routes(edit router)
   notes.add_routes(edit router)
+  targets.add_routes(edit router)
   acknowledgments.add_routes(edit router)
   questions.add_routes(edit router)
   answers.add_routes(edit router)

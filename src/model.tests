@@ -239,6 +239,18 @@ fn Model.as_client(edit self, who: Int, step: ClientStep) {
 data Receipt is Json { by: Text }
 data ShownEntry is Json { entry: format.Flat<Entry>, acknowledged: Receipt? }
 data ShownQuestion is Json { id: Text, change: Text, text: Text, answer: Text?, is_ours: Bool }
+
+data Target is Json {
+  release: Text,
+  new: Int,
+  lost: Int,
+  action_only: Int,
+  missing: Int,
+  actions: Int,
+  unacknowledged: Int,
+  dropped: Int,
+}
+
 data Page<T> { items: List<T>, next: Text? }
 Entry is Json
 Page<T: Json + Owned> is Json
@@ -282,6 +294,36 @@ fn Model.compare_previews(self, who: Int) {
   }
 }
 
+fn Model.target(self, who: Int, target: Int) -> Target {
+  entries = [0, 1].filter_map(what => (what, try @entry_at(who, what, target)))
+  lost = entries.filter(((_, entry)) => entry.status == "lost")
+  Target {
+    release: "r{target}",
+    new: entries.count(((_, entry)) => entry.status == "new"),
+    lost: lost.size,
+    action_only: entries.count(((_, entry)) => entry.status == "action_only"),
+    missing: lost.count(((what, _)) => {
+      not @changes[what].marks.any(
+        (step, mark) => is_reversal(mark) and @way(who, target).has(step)
+      )
+    }),
+    actions: entries.sum(((_, entry)) => entry.actions.size),
+    unacknowledged: entries.count(((what, entry)) => {
+      not entry.actions.is_empty() and not @would_be_acknowledged(who, what, target)
+    }),
+    dropped: [0, 1].count(what => {
+      @entry(who, what) is some(entry)
+        and @is_acknowledged(who, entry)
+        and not @would_be_acknowledged(who, what, target)
+    }),
+  }
+}
+
+fn Model.compare_targets(self, who: Int, page_size: Int = 100) {
+  expect read_all<Target>(@clients[who].account, "/targets?", page_size)
+    == List.filled_by(6, target => @target(who, target))
+}
+
 fn Model.questions_reaching(self, who: Int) -> List<ShownQuestion> {
   @questions.reversed().filter_map((Question { id, change, asker, text, answer }) => {
     if asker != who and @entry(who, change) is none { return none }
@@ -298,6 +340,7 @@ fn Model.compare_questions(self, who: Int, page_size: Int = 100) {
 fn Model.compare_narrower_reads(self, who: Int) {
   @compare_notes(who, page_size: 1)
   @compare_questions(who, page_size: 1)
+  @compare_targets(who, page_size: 1)
   account = @clients[who].account
   entries = [0, 1].filter_map(what => @entry(who, what))
   expect read_all<ShownEntry>(account, "/notes?unacknowledged=true&", 1)
@@ -369,6 +412,7 @@ test "the server agrees with the model" (shape: [Number; 5], histories: [History
       for who in 0..=1 {
         model.compare_notes(who)
         model.compare_questions(who)
+        model.compare_targets(who)
       }
     }
 
@@ -382,6 +426,7 @@ test "the server agrees with the model" (shape: [Number; 5], histories: [History
       model.as_client(0, :install(installed))
       for target in 0..=5 {
         for what in 0..=1 { model.as_client(0, :acknowledge(what)) }
+        model.compare_targets(0)
         model.as_client(0, :aim_at(target))
         model.compare_notes(0)
         model.compare_questions(0)

@@ -6,6 +6,7 @@ import server/http { SignedIn }
 import server/private_rows { Private }
 import ./access { Notebook, SharedQuestion }
 import ./clients { ClientView }
+import ./counts
 import ./notes { EntryView, Wanted }
 import ./posts { Change }
 import ./previews { Preview }
@@ -17,11 +18,13 @@ pub type Read =
   | upgrade
   | entry(target: Text?, change: Text)
   | row_of_notes(wanted: Wanted, id: Text, change: Change)
+  | change_in_counts(id: Text, change: Change)
   | row_of_questions(id: Text, stored: Private<Question>)
 
 type Outcome =
   | upgrade(ClientView)
   | entry(EntryView?)
+  | is_acknowledged(Bool)
   | question(SharedQuestion?)
   | refused(error.Error)
 
@@ -32,6 +35,10 @@ fn reply_to(state: State, caller: SignedIn<Text>, client: Str, asked: Read) -> O
     :row_of_notes(wanted, id, change) => {
       viewer = access.viewer_for(state, caller, client)
       :entry(notes.listed(Preview(state, viewer, wanted.target), wanted, id, change))
+    }
+    :change_in_counts(id, change) => {
+      viewer = access.viewer_for(state, caller, client)
+      :is_acknowledged(counts.has_receipt(viewer.notebook(state), id, change))
     }
     :row_of_questions(id, stored) => {
       viewer = access.viewer_for(state, caller, client)

@@ -34,6 +34,7 @@ fn Cast.carry_on(self, edit worlds: Worlds) {
     "{@bolt.path}/notes?unacknowledged=true",
     "{@bolt.path}/notes?target=2.2",
     "{@bolt.path}/notes/{@hidden}?target=2.2",
+    "{@bolt.path}/targets?limit=2",
     "{@acme.path}/notes?target=2.2",
   ])
 }
