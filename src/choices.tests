@@ -125,6 +125,31 @@ test "the list of targets counts each release's preview" with scenarios {
   })
 }
 
+test "filters keep some of the targets, and change no count" with scenarios {
+  with_server(() => {
+    var cast = set_up()
+    cast.post("Unshipped", [])
+    ids = cast.ids
+    for (filters, kept) in [
+      ("nothing_missing=true", "1.2 2.3"),
+      ("nothing_missing=false&branch=&has=", releases.join(" ")),
+      ("branch=1.x", "1.0 1.1 1.2"),
+      ("has={ids["A"]}", "1.2 2.2 2.3"),
+      ("has={ids["C"]}&branch=2.x", "2.1 2.3"),
+      ("has={ids["E"]}", "1.0 1.2 2.3"),
+      ("has={ids["F"]}", "1.2"),
+      ("has={ids["A"]}&branch=2.x&nothing_missing=true", "2.3"),
+      ("has={ids["Unshipped"]}", ""),
+    ] {
+      rows = every_row.filter(row => kept.contains(row.cut(' ').0))
+      expect cast.rows(filters) == rows and cast.rows(filters, limit: 1) == rows
+    }
+
+    expect cast.get("/targets?has={ids["F"]}&branch=2.x").body
+      == `{"installed":"1.2","target":"2.1","items":[],"next":null}`
+  })
+}
+
 test "targets are in the order of the list of releases" with scenarios {
   with_server(() => {
     cast = set_up()
@@ -239,8 +264,10 @@ test "only those who may read the notes are told that a name is unknown" with sc
       ("/notes", "target"),
       ("/notes/{cast.ids["B"]}", "target"),
       ("/notes/nothing", "target"),
+      ("/targets", "branch"),
+      ("/targets", "has"),
     ] {
-      for unknown in ["9.9", "Not%20a%00name", "9".repeat(20_000)] {
+      for unknown in ["9.9", "9.x", "1", "Not%20a%00name", "9".repeat(20_000)] {
         url = "{cast.acme.path}{path}?{field}={unknown}"
         for reply in [cast.acme.admin.get(url), cast.eve.get(url)] {
           expect reply.status() == 400 and reply.text_at("message").contains(field)

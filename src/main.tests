@@ -45,6 +45,7 @@ fn set_up_customer(name: Str) -> Customer {
   expect client.admin.patch(client.path, `{"target":"2.0"}`).status() == 200
   expect client.acknowledge(change, client.version(change)).status() == 200
   expect client.ask(change, "Why?").status() == 201
+  expect client.admin.get("{client.path}/targets?has={change}&branch=2.x").status() == 200
   expect add_release(eve, "2.3", "2.x", follows: "2.2") == 201
   expect eve.delete("/releases/2.3").status() == 204
 
@@ -105,6 +106,9 @@ test "with no change in common, clients' questions are kept apart too" with scen
     // A client could rightly take up the other's module, and face its change. The first access
     // test covers this route.
     :untested("PATCH /clients/:client"),
+    // A change is the vendor's, and any client may ask which releases have it, whatever its
+    // modules.
+    :shared_input("GET /clients/:client/targets", "has"),
   ])
 }
 

@@ -324,6 +324,19 @@ fn Model.compare_targets(self, who: Int, page_size: Int = 100) {
     == List.filled_by(6, target => @target(who, target))
 }
 
+fn Model.compare_filtered_targets(self, who: Int) {
+  account = @clients[who].account
+  expect read_all<Target>(account, "/targets?nothing_missing=true&", 1)
+    == List.filled_by(6, target => @target(who, target)).filter(row => row.missing == 0)
+
+  for change in @changes {
+    expect read_all<Target>(account, "/targets?has={change.id}&", 2)
+      == [0, 1, 2, 3, 4, 5]
+        .filter(target => @replay(change, target).0)
+        .map(target => @target(who, target))
+  }
+}
+
 fn Model.questions_reaching(self, who: Int) -> List<ShownQuestion> {
   @questions.reversed().filter_map((Question { id, change, asker, text, answer }) => {
     if asker != who and @entry(who, change) is none { return none }
@@ -418,6 +431,7 @@ test "the server agrees with the model" (shape: [Number; 5], histories: [History
 
     for who in 0..=1 {
       model.compare_previews(who)
+      model.compare_filtered_targets(who)
       model.compare_narrower_reads(who)
     }
 
