@@ -46,6 +46,14 @@ with running_server():
     with timed("acknowledge every entry"):
         in_parallel(ann, list(versions), acknowledge)
 
+    with timed("list the targets"):
+        rows = Caller(ann).call("GET", f"{client}/targets?limit=100")["items"]
+    assert [row["dropped"] for row in rows[97:99]] == [CHANGE_COUNT, CHANGE_COUNT - 1]
+
+    with timed("find nothing to acknowledge in a preview"):
+        preview = Caller(ann).call("GET", f"{client}/notes?target=r101&unacknowledged=true")
+    assert preview["items"] == []
+
     with timed("change the target while an engineer edits a change"), ThreadPoolExecutor() as pool:
         moving = pool.submit(Caller(ann).call, "PATCH", client, {"target": "r101"})
         time.sleep(0.5)

@@ -48,10 +48,10 @@ class Caller:
         assert response.status == status, (method, path, response.status, reply[:300])
         return json.loads(reply) if reply else None
 
-    def pages(self, path):
+    def pages(self, path, filters=""):
         cursor = ""
         while cursor is not None:
-            page = self.call("GET", f"{path}?limit=100&from={cursor}")
+            page = self.call("GET", f"{path}?limit=100&from={cursor}{filters}")
             yield from page["items"]
             cursor = page["next"]
 
