@@ -103,7 +103,7 @@ fn write_upgrade(
 }
 
 // A new upgrade keeps the acknowledgments of the entries that stay identical, and no others.
-fn save_client(edit state: State, viewer: Viewer, row: Client, forecast: Forecast?) {
+pub fn save_client(edit state: State, viewer: Viewer, row: Client, forecast: Forecast?) {
   spec id = viewer.client_id()
   claim state.clients.differs_only_at((old state).clients, id)
   claim identical(state, State {

@@ -16,6 +16,7 @@ import ./acknowledgments
 import ./administrators
 import ./answers
 import ./changes
+import ./choices
 import ./clients
 import ./engineers
 import ./modules
