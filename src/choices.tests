@@ -4,6 +4,7 @@
 //              \
 //               2.0 - 2.1 - 2.2 - 2.3
 import json { Json }
+import tasks
 import server/scenarios { Reply, TestClient, anonymous }
 import ./scenes {
   Account, add_client, add_release, copied, id_of, log_in, post_change, record, reversed, shipped,
@@ -252,6 +253,20 @@ test "a preview doesn't make a client face a change" with scenarios {
       asked = cast.acme.admin.post("{cast.acme.path}{g}/questions{query}", `{"text":"Why?"}`)
       expect asked.status() == 404
     }
+  })
+}
+
+test "a look that races with a new target sees all of that change or none of it" with scenarios {
+  with_server(() => {
+    cast = set_up()
+    path = each("/targets", "/notes?target=2.1")
+    before = cast.get(path).body
+    (during, _) = simulate(only: [], () => {
+      tasks.all(() => cast.get(path).body, () => cast.acme.set_target("2.3"))
+    })
+
+    after = cast.get(path).body
+    expect after != before and (during == before or during == after)
   })
 }
 
