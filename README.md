@@ -1,9 +1,9 @@
 # Release Notes for Your Upgrade
 
 An HTTP service that assembles engineers' change posts into notes for each client's own upgrade.
-Engineers record where each change was shipped, copied or reversed. A client's administrators choose
-a target, read what they'd gain and lose in the modules they use, acknowledge required actions, and
-ask questions that reach other clients facing the same change.
+Engineers record where each change was shipped, copied or reversed. A client's administrators compare
+targets and choose one, read what they'd gain and lose in the modules they use, acknowledge required
+actions, and ask questions that reach other clients facing the same change.
 
 ## Running it
 
@@ -35,8 +35,14 @@ acme=/clients/$(api $owner POST /clients \
 api $owner PUT $acme/administrators/$(api $ann GET /me | field id)
 
 api $ann GET $acme/notes                    # Going from 1.1 to 2.0 loses the fix.
+
+# She compares targets, which changes nothing, and then picks one.
+api $ann GET $acme/targets                  # 1.0 and 2.0 each have 1 `missing`.
+api $ann GET "$acme/targets?branch=2.x&nothing_missing=true"  # Only 2.1 is left.
+api $ann GET "$acme/targets?has=$change"    # The fix is in 1.1 and 2.1.
+api $ann GET "$acme/notes?target=2.1"       # From 1.1 to 2.1 there's nothing to say.
 api $ann PATCH $acme '{"target":"2.1"}'
-api $ann GET $acme/notes                    # From 1.1 to 2.1 there's nothing to say.
+
 api $ann PATCH $acme '{"installed":"1.0"}'  # From 1.0 it's new, and has an action.
 version=$(api $ann GET $acme/notes/$change | field version)
 api $ann PUT $acme/notes/$change/acknowledgment "{\"version\":\"$version\"}"
@@ -73,7 +79,8 @@ write that repeats an `Idempotency-Key` header is only done once.
 | | `GET /questions`, `DELETE /questions/:id` | `?unanswered=true` |
 | | `PUT /questions/:id/answer` | `text` |
 | Engineers and administrators | `GET /modules`, `GET /releases` | |
-| | `GET /clients/:client`, and below it `/administrators`, `/questions`, `/notes`, `/notes/:change` and `/notes/:change/questions` | for `/notes`, `?status=` and `?unacknowledged=true` |
+| | `GET /clients/:client`, and below it `/administrators`, `/questions`, `/notes`, `/notes/:change` and `/notes/:change/questions` | for `/notes`, `?status=` and `?unacknowledged=true`; for it and `/notes/:change`, `?target=` |
+| | `GET /clients/:client/targets` | `?branch=`, `?has=`, `?nothing_missing=true` |
 | The client's administrators | `PATCH /clients/:client` | any of `installed`, `target`, `modules` |
 | | `PUT`, `DELETE /clients/:client/notes/:change/acknowledgment` | the entry's `version` |
 | | `POST /clients/:client/notes/:change/questions`, `DELETE /clients/:client/questions/:id` | `text` |
@@ -90,6 +97,28 @@ Each entry in the notes has the post, the `actions` that this upgrade requires, 
 The `actions` are those that reversals on the way left, and then the post's own if the target has the
 change. So a client who keeps a fix that was reversed and shipped again may be told "Turn off rounding"
 at 2.1, and then "Turn on rounding" at 2.2.
+
+## Picking a target
+
+Changing the target drops some acknowledgments for good, so look first, as Ann does above.
+
+1. Read `/targets`. It lists every release in the order of `/releases`, with its `release`, its `branch`
+   and the counts below. Each page names the saved `installed` and `target`.
+2. Narrow it. `?nothing_missing=true` keeps the releases that lose you nothing by accident, `?branch=`
+   those of one branch, and `?has=` those that have the change with that id, whatever its modules.
+   Filters may be combined, and change no count.
+3. Read `/notes?target=RELEASE`, or one entry of it. That preview is exactly what the notes would be
+   just after choosing that release, including which entries would still be acknowledged.
+4. Choose it with `PATCH /clients/:client`. Until then, acknowledgments and questions go by the saved
+   target.
+
+| Count | What it counts in that release's preview |
+|-|-|
+| `new`, `lost`, `action_only` | The entries with that status |
+| `missing` | The `lost` entries that no release on the way reverses, so that nobody meant you to lose them |
+| `actions` | All the entries' actions |
+| `unacknowledged` | The entries that have actions, and wouldn't be acknowledged |
+| `dropped` | The changes that are acknowledged now and wouldn't be, including those that would have no entry |
 
 ## What's proved, and what isn't
 
@@ -116,8 +145,22 @@ trust the store and sign-in.
 - Anyone else gets the same upgrade, entry, question or refusal whatever that client does to its
   upgrade or acknowledgments. Another client's question looks the same whoever asked it (6).
 
+**Proved of each entry in a preview:**
+- It's the very entry, with the same version and acknowledgment, that the client would get just after
+  saving that target. It's left out, or kept by a filter, exactly when that one would be (9).
+- It's open to the same people as the notes, and refused to them only for an unknown target, or if
+  there's no entry. Other clients' upgrades and acknowledgments make no difference to it (6).
+
 These proofs stop at one entry or one question. That a list goes through every row and pages them,
 and that a route passes in the real caller, client and version and sends the result, is only tested.
+
+**Proved of the list of targets:** it's open to the same people as the notes, and refused to them
+only for an unknown change, or a branch that wasn't found (6). **Finding a branch, the filters and the
+counts are only tested** (9), apart from two pieces. A change counts as acknowledged now exactly when
+it is. And taking the records in a target's lineage, earliest first, gives the status and number of
+actions that Plan.entry does. Finding those records, and adding up the changes, is only tested.
+
+The compiler checks that neither a preview nor the list saves anything (10).
 
 **Proved of every write,** including any route that's added later:
 - A change of upgrade keeps the acknowledgments of identical entries, and removes the client's others.
@@ -143,13 +186,14 @@ different, known release; every reversal reverses something; and the quota of qu
 sign-ups, and that only the owner appoints engineers; replacing the owner; and races, crashes and disk
 faults.
 - src/model.tests compares the whole server with a plain model of two clients and two changes, with
-  modules, edits, acknowledgments, questions and paging.
+  modules, edits, acknowledgments, questions, previews, targets and paging.
+- src/counts.tests compares each target's counts with what choosing it gives, on generated trees.
 - src/privacy.tests runs the server twice, with one client's upgrade, acknowledgment or question
   different, or a different asker. Another client has to be sent the same bytes by every route.
   Nothing checks how long a reply takes.
 - src/main.tests has each client try every route on the other's data. One of its two runs lets
   questions be shared and leaves out the owner's two routes. The other covers those, and leaves out
-  the route that changes an upgrade.
+  the route that changes an upgrade, and lets `?has=` name any change.
 
 ## At the limits
 
@@ -163,6 +207,24 @@ the whole notes took about 15 s.
 
 slow/overlapping.py sends three changes of target at once, with 14,000 such entries. They were all saved
 in about 6 s.
+
+Every page of `/targets` is whole, and takes about the same time whatever its filters and `limit`,
+since each one counts for every release. Most of that goes on checking the versions of
+acknowledged entries, at about 1 s for each GB of them. Here all the posts are 12 KB, and the client
+has acknowledged its entries:
+
+| Releases | Changes | Records of each | Modules of each | A page of 100 | Script |
+|-:|-:|-:|-:|-:|-|
+| 200 | 5,000 | 4 | 1 | 0.08 s | test/targets.py |
+| 200 | 5,000 | 100 | 1,000 | 1.0 s | slow/many_targets.py heavy |
+| 10,000 | 50,000 | 4 | 1 | 0.8 s | slow/many_targets.py largest |
+| 10,000 | 50,000 | 4 | 1,000 | 4.3 s | slow/many_targets.py largest_wide |
+| 102 | 50,000 | 100 | 1,000 | 9.4 s | slow/heaviest.py |
+
+In the first four, writes that were sent meanwhile took 10 ms at most. A search of a whole preview
+took about as long as a page of targets, and 11 s in the last. Heavier data has no limit of its own,
+but any request is cut off after 30 s, and long reads on one core take turns: twelve pages of 0.8 s
+at once took 10 s.
 
 Measured by hand: a client's list of questions may go through every client's, at 0.3 s for 10,000 about
 the largest change. Posting a change with 99 reversals, each 9,900 releases deep, holds up other writes
