@@ -50,8 +50,9 @@
   targets. One that an edit voided isn't, even in a preview that has the very version that was read.
 - A lost entry is `missing` unless a release on the way reverses it. The way is the target and its
   ancestors, less the installed release and its ancestors.
-- An unknown `target`, `branch` or `has` gets 400, however it's spelled, but only for a caller who may
-  read the notes. An empty one counts as left out. A branch is known while it has a release.
+- An unknown `target`, `branch` or `has` gets 400, but only for a caller who may read the notes. An
+  empty one counts as left out. A branch is known while it has a release. A query that can't be read
+  at all gets 400 whoever sends it, and whether or not the client exists.
 - A client faces a change while it has an entry for it, of any status, under its saved target. It can
   only acknowledge or ask about those, and always sees its own questions. Engineers see who asked, and
   other clients never do (rule 6).
