@@ -221,7 +221,7 @@ has acknowledged its entries:
 | 10,000 | 50,000 | 4 | 1,000 | 4.3 s | slow/many_targets.py largest_wide |
 | 102 | 50,000 | 100 | 1,000 | 9.4 s | slow/heaviest.py |
 
-In the first four, writes that were sent meanwhile took 10 ms at most. A search of a whole preview
+In the first four, writes that were sent meanwhile took 22 ms at most. A search of a whole preview
 took about as long as a page of targets, and 11 s in the last. Heavier data has no limit of its own,
 but any request is cut off after 30 s, and long reads on one core take turns: twelve pages of 0.8 s
 at once took 10 s.
