@@ -1,5 +1,10 @@
 # Notes
 
+## Open questions
+1. **May other clients see the upgrade that a question names?** The ticket has it shown wherever the
+   question is, but it's the asker's releases, which rule 6 keeps from other clients, and it could tell
+   them who asked. Here rule 6 wins: they get a null `upgrade`, which `?upgrade_to=` never matches.
+
 ## Rules that must always hold
 1. A fix that we already have is never presented as new, however it reached our branch.
 2. We're told of everything that we'd gain or lose in the modules that we use.
@@ -17,6 +22,9 @@
    it then.
 10. Looking at targets changes nothing: not our target, our acknowledgments or the questions that
     reach us.
+11. The upgrade that a question names is the one that its client had saved when it was asked, whatever
+    happens afterwards.
+12. Questions and answers that were saved before questions named an upgrade are all still there.
 
 ## Other rules
 - A release has what the release that it follows had, apart from its own records. Names and dates
@@ -56,6 +64,9 @@
 - A client faces a change while it has an entry for it, of any status, under its saved target. It can
   only acknowledge or ask about those, and always sees its own questions. Engineers see who asked, and
   other clients never do (rule 6).
+- Below `/clients/:client`, only that client's own questions show an `upgrade` or match `?upgrade_to=`,
+  even for an engineer, who sees those lists as the client does. `GET /questions` has every upgrade.
+- An `upgrade_to` that couldn't be a release's name gives an empty list, as an unknown one does.
 - A client's administrators may name any releases and modules, whatever the client really has.
 - An engineer may be a client's administrator, and may appoint themselves. The list of administrators
   and each acknowledgment show who acted.
