@@ -7,7 +7,7 @@ import server/private_rows { Private, Reader }
 import server/saved_state { Tx }
 import ./entries { Entry, Plan }
 import ./plans
-import ./state { Acknowledgment, Client, engineer_role, owner_role, Question, State }
+import ./state { Acknowledgment, AskedUpgrade, Client, engineer_role, owner_role, Question, State }
 import ./terms { entry_of, plan_of, row_of }
 
 pub fn require_owner(caller: Staff<Text>) {
@@ -89,14 +89,17 @@ pub data SharedQuestion {
   text: Text,
   at: Moment,
   answer: Text?,
+  upgrade: AskedUpgrade?,
   is_ours: Bool,
 }
 
 pub SharedQuestion is Json { writes_null = true }
 
+// Only the client who asked is shown the upgrade, since its releases are private (rule 6).
 pub fn share(id: Str, question: Question, is_ours: Bool) -> SharedQuestion {
-  Question { change, text, at, answer, by: _ } = question
-  SharedQuestion { id, change, text, at, answer, is_ours }
+  Question { change, text, at, answer, upgrade: asked, by: _ } = question
+  upgrade = if is_ours { asked } else { none }
+  SharedQuestion { id, change, text, at, answer, upgrade, is_ours }
 }
 
 pub fn Viewer.has_asked(self, stored: Private<Question>) -> Bool { stored.owner == @reader.owner }
@@ -108,8 +111,16 @@ pub fn Notebook.read_question(self, id: Str, stored: Private<Question>) -> Share
   claim row_of(stored) is some(asked)
     and (result is not none) == (is_own or entry_of(@state, client, asked.change) is not none)
   claim if result is some(shared) {
-    row_of(stored) is some(Question { change, text, at, answer, by: _ })
-      and shared == SharedQuestion { id, change, text, at, answer, is_ours: is_own }
+    row_of(stored) is some(Question { change, text, at, answer, upgrade, by: _ })
+      and shared == SharedQuestion {
+        id,
+        change,
+        text,
+        at,
+        answer,
+        upgrade: if is_own { upgrade } else { none },
+        is_ours: is_own,
+      }
   }
 
   question = stored.read(private_rows.read_as(stored.owner)) else panic("its owner can read a row")

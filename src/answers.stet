@@ -7,7 +7,7 @@ import server/verbs { Verbs }
 import ./access
 import ./names { Message }
 import ./paging { Page, PageSize }
-import ./state { database, Question }
+import ./state { AskedUpgrade, database, Question }
 
 pub fn add_routes(edit router: http.Router<Text>) {
   router.read("GET /questions", list)
@@ -23,13 +23,14 @@ data QuestionView {
   at: Moment,
   text: Text,
   answer: Text?,
+  upgrade: AskedUpgrade?,
 }
 
 QuestionView is Json { writes_null = true }
 
 fn view(id: Str, client: Str, question: Question) -> QuestionView {
-  Question { change, by, at, text, .. } = question
-  QuestionView { id, change, client, by, at, text, answer: question.answer }
+  Question { change, by, at, text, answer, upgrade } = question
+  QuestionView { id, change, client, by, at, text, answer, upgrade }
 }
 
 data Wanted is http.Query { unanswered: Bool = false, from: Text = "", limit: PageSize = 50 }

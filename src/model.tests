@@ -41,7 +41,16 @@ data Entry {
 }
 
 data Change { id: Text, wording: Wording, marks: Map<Int, Mark> = Map() }
-data Question { id: Text, change: Int, asker: Int, text: Text, answer: Text? = none }
+data Upgrade is Json { installed: Text, target: Text }
+
+data Question {
+  id: Text,
+  change: Int,
+  asker: Int,
+  text: Text,
+  upgrade: Upgrade,
+  answer: Text? = none,
+}
 
 data Client {
   account: Account,
@@ -219,7 +228,10 @@ fn Model.as_client(edit self, who: Int, step: ClientStep) {
       reply = account.ask(@changes[what].id, text)
       expect reply.status() == if before[what] is none { 404 } else { 201 }
       if before[what] is not none {
-        @questions.push(Question { id: reply.text_at("id"), change: what, asker: who, text })
+        Client { installed, target, .. } = @clients[who]
+        about = Upgrade { installed: "r{installed}", target: "r{target}" }
+        id = reply.text_at("id")
+        @questions.push(Question { id, change: what, asker: who, text, upgrade: about })
       }
     }
     :withdraw_oldest_question => if @questions.first() is some(Question { id, asker, .. }) {
@@ -238,7 +250,15 @@ fn Model.as_client(edit self, who: Int, step: ClientStep) {
 // What the model reads of the server's replies.
 data Receipt is Json { by: Text }
 data ShownEntry is Json { entry: format.Flat<Entry>, acknowledged: Receipt? }
-data ShownQuestion is Json { id: Text, change: Text, text: Text, answer: Text?, is_ours: Bool }
+
+data ShownQuestion is Json {
+  id: Text,
+  change: Text,
+  text: Text,
+  answer: Text?,
+  upgrade: Upgrade?,
+  is_ours: Bool,
+}
 
 data Target is Json {
   release: Text,
@@ -338,9 +358,11 @@ fn Model.compare_filtered_targets(self, who: Int) {
 }
 
 fn Model.questions_reaching(self, who: Int) -> List<ShownQuestion> {
-  @questions.reversed().filter_map((Question { id, change, asker, text, answer }) => {
-    if asker != who and @entry(who, change) is none { return none }
-    ShownQuestion { id, change: @changes[change].id, text, answer, is_ours: asker == who }
+  @questions.reversed().filter_map((Question { id, change, asker, text, answer, upgrade }) => {
+    is_ours = asker == who
+    if not is_ours and @entry(who, change) is none { return none }
+    shown = if is_ours { some(upgrade) } else { none }
+    ShownQuestion { id, change: @changes[change].id, text, answer, upgrade: shown, is_ours }
   })
 }
 

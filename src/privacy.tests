@@ -78,3 +78,22 @@ test "nobody else can tell which client asked a question" with scenarios {
     cast.carry_on(edit worlds)
   })
 }
+
+fn Cast.ask_with_upgrade(self, upgrade: Str) -> Reply {
+  expect @acme.admin.patch(@acme.path, upgrade).status() == 200
+  @acme.ask(@shared, "Why?")
+}
+
+test "nobody else can tell which upgrade a question was asked about" with scenarios {
+  set_time_limit(5m)
+  two_worlds.run(with_server, worlds => {
+    cast = set_up()
+    _ = worlds.secretly_either(
+      owner: cast.acme.admin,
+      outsiders: [cast.bolt.admin, anonymous()],
+      () => cast.ask_with_upgrade(`{"installed":"1.0","target":"2.1"}`),  // as Bolt's is
+      () => cast.ask_with_upgrade(`{"installed":"1.1","target":"2.0"}`),
+    )
+    cast.carry_on(edit worlds)
+  })
+}

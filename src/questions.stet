@@ -7,7 +7,7 @@ import server/verbs { Verbs }
 import ./access { SharedQuestion }
 import ./names { Message }
 import ./paging { Page, Wanted }
-import ./state { database, Question }
+import ./state { AskedUpgrade, database, Question, Upgrade }
 
 pub fn add_routes(edit router: http.Router<Text>) {
   router.read("GET /clients/:client/questions", list)
@@ -59,9 +59,13 @@ fn ask(
   new: NewQuestion,
 ) -> Response {
   database.write(request, caller, (state, tx) => {
-    _ = access.administrator_for(state, tx, client).entry(state, change)
+    viewer = access.administrator_for(state, tx, client)
+    _ = viewer.entry(state, change)
+    Upgrade { installed, target, .. } = viewer.client(state).upgrade
+    upgrade = AskedUpgrade { installed, target }
+
     id = tx.new_id()
-    question = Question { change, text: new.text, by: tx.user_id, at: tx.now }
+    question = Question { change, text: new.text, by: tx.user_id, at: tx.now, upgrade }
     state.questions.insert(id, Private(client, question))
     Created(access.share(id, question, is_ours: true)).respond()
   })

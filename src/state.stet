@@ -69,7 +69,18 @@ pub type Administrators = store.Table<(Text, Text), Administrator, store.InMemor
 // `version` is that of the entry which was acknowledged, and `by` is a member's id.
 pub data Acknowledgment { version: Text, by: Text, at: Moment }
 
-pub data Question { change: Text, text: Text, by: Text, at: Moment, answer: Text? = none }
+// A client's releases when it asked a question. Either may have been removed since.
+pub data AskedUpgrade { installed: Name, target: Name }
+pub AskedUpgrade is Json
+
+pub data Question {
+  change: Text,
+  text: Text,
+  by: Text,
+  at: Moment,
+  answer: Text? = none,
+  upgrade: AskedUpgrade? = none,  // It's none if the question is older than this field.
+}
 
 pub data QuestionIndexes { change: store.Index<Text>, client: store.Index<Text> }
 
