@@ -7,6 +7,7 @@ import server/verbs { Verbs }
 import ./access
 import ./names { Message }
 import ./paging { Page, PageSize }
+import ./questions
 import ./state { AskedUpgrade, database, Question }
 
 pub fn add_routes(edit router: http.Router<Text>) {
@@ -33,13 +34,19 @@ fn view(id: Str, client: Str, question: Question) -> QuestionView {
   QuestionView { id, change, client, by, at, text, answer, upgrade }
 }
 
-data Wanted is http.Query { unanswered: Bool = false, from: Text = "", limit: PageSize = 50 }
+data Wanted is http.Query {
+  unanswered: Bool = false,
+  upgrade_to: Text?,
+  from: Text = "",
+  limit: PageSize = 50,
+}
 
 fn list(engineer: Staff<Text>, request: Request, wanted: Wanted) -> Page<QuestionView> {
   database.read(request, state => {
     Page.of(state.questions.all().page(wanted.from, wanted.limit, (id, stored) => {
       question = access.whole_question(engineer, stored)
       if wanted.unanswered and question.answer is not none { return none }
+      if not questions.is_wanted(question.upgrade, wanted.upgrade_to) { return none }
       view(id, stored.owner, question)
     }))
   })

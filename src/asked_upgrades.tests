@@ -24,7 +24,7 @@ fn Cast.get(self, path: Str) -> Reply { @acme.admin.get("{@acme.path}{path}") }
 
 data Upgrade is Json { installed: Text, target: Text }
 data Question is Json { text: Text, upgrade: Upgrade?? }
-data Page is Json { items: List<Question> }
+data Page is Json { items: List<Question>, next: Text? }
 
 fn Question.headline(self) -> Text {
   match @upgrade {
@@ -77,6 +77,33 @@ test "its upgrade outlasts a new target, an answer and a restart" with scenarios
   })
 }
 
+fn is_empty_list(reply: Reply) -> Bool {
+  reply.status() == 200 and reply.body == `{"items":[],"next":null}`
+}
+
+test "upgrade_to keeps the questions about exactly that target" with scenarios {
+  with_server(() => {
+    cast = set_up_two_questions()
+    for (reader, path) in [
+      (cast.acme.admin, "{cast.acme.path}/questions"),
+      (cast.eve, "/questions"),
+    ] {
+      expect headlines(reader.get("{path}?upgrade_to=2.0")) == ["Q1 1.1 to 2.0"]
+      expect headlines(reader.get("{path}?upgrade_to=2.1")) == ["Q2 1.1 to 2.1"]
+      expect headlines(reader.get("{path}?upgrade_to=")).sorted()
+        == ["Q1 1.1 to 2.0", "Q2 1.1 to 2.1"]
+      for name in ["1.1", "2", "9.9", "2.0%20", "%20", "Not%20a%00name", "9".repeat(20_000)] {
+        expect is_empty_list(reader.get("{path}?upgrade_to={name}"))
+      }
+    }
+
+    expect is_empty_list(cast.get("/notes/{cast.b}/questions?upgrade_to=2.0"))
+    expect headlines(cast.get("/notes/{cast.b}/questions?upgrade_to=2.1")) == ["Q2 1.1 to 2.1"]
+    expect is_empty_list(cast.eve.get("/questions?upgrade_to=2.0&unanswered=true"))
+    expect headlines(cast.eve.get("/questions?upgrade_to=2.1&unanswered=true")) == ["Q2 1.1 to 2.1"]
+  })
+}
+
 // Acme goes on to install 1.0, and asks Q3 about B.
 fn set_up_three_questions() -> Cast {
   cast = set_up_two_questions()
@@ -92,6 +119,25 @@ test "its upgrade outlasts a new installed release" with scenarios {
   })
 }
 
+fn pages_of_one(reader: TestClient, path: Str) -> List<List<Text>> {
+  var pages = List<List<Text>>(), from = ""
+  loop {
+    reply = reader.get("{path}&limit=1&from={from}")
+    pages.push(headlines(reply))
+    from = json.decode<Page>(reply.body).next else return pages
+  }
+}
+
+test "a filtered list keeps its order and paging" with scenarios {
+  with_server(() => {
+    cast = set_up_three_questions()
+    path = "/questions?upgrade_to=2.1"
+    expect pages_of_one(cast.acme.admin, "{cast.acme.path}{path}")
+      == [["Q3 1.0 to 2.1"], ["Q2 1.1 to 2.1"]]
+    expect pages_of_one(cast.eve, path) == [["Q2 1.1 to 2.1"], ["Q3 1.0 to 2.1"]]
+  })
+}
+
 test "a question goes on naming a release that's removed" with scenarios {
   with_server(() => {
     cast = set_up_three_questions()
@@ -100,6 +146,8 @@ test "a question goes on naming a release that's removed" with scenarios {
     cast.acme.set_target("2.1")
     expect cast.eve.delete("/releases/2.2").status() == 204
     expect headlines(cast.get("/questions")).first() == "Q4 1.0 to 2.2"
+    expect headlines(cast.get("/questions?upgrade_to=2.2")) == ["Q4 1.0 to 2.2"]
+    expect headlines(cast.eve.get("/questions?upgrade_to=2.2")) == ["Q4 1.0 to 2.2"]
   })
 }
 
@@ -122,6 +170,7 @@ test "another client is shown the question without its upgrade" with scenarios {
     for reader in [bolt.admin, cast.eve] {
       for path in ["{bolt.path}/questions", "{bolt.path}/notes/{cast.b}/questions"] {
         expect headlines(reader.get(path)) == ["Q2 1.0 to 2.0", "Q1 null"]
+        expect pages_of_one(reader, "{path}?upgrade_to=2.0") == [["Q2 1.0 to 2.0"]]
       }
     }
   })

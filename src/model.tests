@@ -260,6 +260,8 @@ data ShownQuestion is Json {
   is_ours: Bool,
 }
 
+data WholeQuestion is Json { id: Text, answer: Text?, upgrade: Upgrade }
+
 data Target is Json {
   release: Text,
   new: Int,
@@ -371,6 +373,33 @@ fn Model.compare_questions(self, who: Int, page_size: Int = 100) {
   expect shown == @questions_reaching(who)
 }
 
+fn Model.compare_filtered_questions(self, who: Int) {
+  account = @clients[who].account
+  for target in 0..=5 {
+    query = "questions?upgrade_to=r{target}&"
+    kept = @questions_reaching(who).filter(question => question.upgrade?.target == "r{target}")
+    expect read_all<ShownQuestion>(account, "/{query}", 1) == kept
+    for entry in [0, 1].filter_map(what => @entry(who, what)) {
+      expect read_all<ShownQuestion>(account, "/notes/{entry.change}/{query}", 1)
+        == kept.filter(question => question.change == entry.change)
+    }
+  }
+}
+
+fn Model.compare_engineers_questions(self) {
+  engineer = Account { path: "", admin: @engineer }
+  asked =
+    @questions.map((Question { id, answer, upgrade, .. }) => WholeQuestion { id, answer, upgrade })
+  expect read_all<WholeQuestion>(engineer, "/questions?", 100) == asked
+  for target in 0..=5 {
+    path = "/questions?upgrade_to=r{target}&"
+    kept = asked.filter(question => question.upgrade.target == "r{target}")
+    expect read_all<WholeQuestion>(engineer, path, 1) == kept
+    expect read_all<WholeQuestion>(engineer, "{path}unanswered=true&", 1)
+      == kept.filter(question => question.answer is none)
+  }
+}
+
 // Compares every other way to read the same things, with one item on each page.
 fn Model.compare_narrower_reads(self, who: Int) {
   @compare_notes(who, page_size: 1)
@@ -454,8 +483,11 @@ test "the server agrees with the model" (shape: [Number; 5], histories: [History
     for who in 0..=1 {
       model.compare_previews(who)
       model.compare_filtered_targets(who)
+      model.compare_filtered_questions(who)
       model.compare_narrower_reads(who)
     }
+
+    model.compare_engineers_questions()
 
     // However few the steps were, every upgrade is then compared, each just after acknowledgments.
     for installed in 0..=5 {

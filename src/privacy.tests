@@ -31,6 +31,9 @@ fn Cast.carry_on(self, edit worlds: Worlds) {
     "{@bolt.path}/questions?limit=1",
     "{@bolt.path}/questions?limit=2",
     "{@bolt.path}/notes/{@shared}/questions?limit=1",
+    "{@bolt.path}/questions?upgrade_to=2.0",
+    "{@bolt.path}/questions?upgrade_to=2.1&limit=1",
+    "{@bolt.path}/notes/{@shared}/questions?upgrade_to=2.1&limit=1",
     "{@bolt.path}/notes?unacknowledged=true",
     "{@bolt.path}/notes?target=2.2",
     "{@bolt.path}/notes/{@hidden}?target=2.2",

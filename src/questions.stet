@@ -4,9 +4,9 @@ import json { Json }
 import server/http { Created, Reply, Request, Response, SignedIn }
 import server/private_rows { Private }
 import server/verbs { Verbs }
-import ./access { SharedQuestion }
+import ./access { Notebook, SharedQuestion }
 import ./names { Message }
-import ./paging { Page, Wanted }
+import ./paging { Page, PageSize }
 import ./state { AskedUpgrade, database, Question, Upgrade }
 
 pub fn add_routes(edit router: http.Router<Text>) {
@@ -15,6 +15,9 @@ pub fn add_routes(edit router: http.Router<Text>) {
   router.write("POST /clients/:client/notes/:change/questions", ask)
   router.write("DELETE /clients/:client/questions/:id", withdraw)
 }
+
+// `upgrade_to` isn't a Name, so that any text which no question has gives an empty list.
+data Wanted is http.Query { upgrade_to: Text?, from: Text = "", limit: PageSize = 50 }
 
 fn list(
   caller: SignedIn<Text>,
@@ -25,9 +28,10 @@ fn list(
   database.read(request, state => {
     viewer = access.viewer_for(state, caller, client)
     notebook = viewer.notebook(state)
-    Page.of(state.questions.all()
-      .reversed()
-      .page(wanted.from, wanted.limit, (id, stored) => { notebook.read_question(id, stored) }))
+    rows = state.questions.all().reversed()
+    Page.of(rows.page(wanted.from, wanted.limit, (id, stored) => {
+      listed(notebook, wanted.upgrade_to, id, stored)
+    }))
   })
 }
 
@@ -44,9 +48,26 @@ fn list_for_entry(
     notebook = viewer.notebook(state)
     rows = state.questions.all_with_key(it => it.change, change).reversed()
     Page.of(rows.page(wanted.from, wanted.limit, (id, stored) => {
-      notebook.read_question(id, stored)
+      listed(notebook, wanted.upgrade_to, id, stored)
     }))
   })
+}
+
+// Returns none to leave the question off the page. The filter goes by what this client is shown, or
+// it would give away the targets of other clients.
+pub fn listed(
+  notebook: Notebook,
+  upgrade_to: Text?,
+  id: Str,
+  stored: Private<Question>,
+) -> SharedQuestion? {
+  shared = try notebook.read_question(id, stored)
+  if is_wanted(shared.upgrade, upgrade_to) { shared } else { none }
+}
+
+pub fn is_wanted(upgrade: AskedUpgrade?, upgrade_to: Text?) -> Bool {
+  release = upgrade_to else return true
+  upgrade is some(asked) and asked.target == release
 }
 
 data NewQuestion is Json { text: Message }
