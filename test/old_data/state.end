@@ -1,0 +1,2 @@
+
+2468342815 7470 20 2 4330
