@@ -10,6 +10,7 @@ import ./counts
 import ./notes { EntryView, Wanted }
 import ./posts { Change }
 import ./previews { Preview }
+import ./questions
 import ./state { Acknowledgment, Client, engineer_role, Question, State }
 import ./terms { row_of }
 
@@ -19,7 +20,7 @@ pub type Read =
   | entry(target: Text?, change: Text)
   | row_of_notes(wanted: Wanted, id: Text, change: Change)
   | change_in_counts(id: Text, change: Change)
-  | row_of_questions(id: Text, stored: Private<Question>)
+  | row_of_questions(upgrade_to: Text?, id: Text, stored: Private<Question>)
 
 type Outcome =
   | upgrade(ClientView)
@@ -40,9 +41,9 @@ fn reply_to(state: State, caller: SignedIn<Text>, client: Str, asked: Read) -> O
       viewer = access.viewer_for(state, caller, client)
       :is_acknowledged(counts.has_receipt(viewer.notebook(state), id, change))
     }
-    :row_of_questions(id, stored) => {
+    :row_of_questions(upgrade_to, id, stored) => {
       viewer = access.viewer_for(state, caller, client)
-      :question(viewer.notebook(state).read_question(id, stored))
+      :question(questions.listed(viewer.notebook(state), upgrade_to, id, stored))
     }
   }
 }
@@ -83,9 +84,11 @@ pub fn other_clients_change_no_reply(
   proof_only(identical(before, after))
 }
 
-// Another client's question looks the same whichever client it is, and whoever asked for them.
+// Another client's question looks the same whichever client it is, whoever asked for them, and
+// whatever upgrade they had. No filter tells those apart either.
 pub proof fn asker_is_hidden(
   notebook: Notebook,
+  upgrade_to: Text?,
   id: Str,
   a: Private<Question>,
   b: Private<Question>,
@@ -93,7 +96,9 @@ pub proof fn asker_is_hidden(
   require a.owner != notebook.viewer.client_id() and b.owner != notebook.viewer.client_id()
   require row_of(a) is some(first)
     and row_of(b) is some(second)
-    and first == Question { ..second, by: first.by }
+    and first == Question { ..second, by: first.by, upgrade: first.upgrade }
 
   claim notebook.read_question(id, a) == notebook.read_question(id, b)
+  claim questions.listed(notebook, upgrade_to, id, a)
+    == questions.listed(notebook, upgrade_to, id, b)
 }

@@ -8,6 +8,7 @@ import ./access { Notebook, SharedQuestion }
 import ./names { Message }
 import ./paging { Page, PageSize }
 import ./state { AskedUpgrade, database, Question, Upgrade }
+import ./terms { row_of }
 
 pub fn add_routes(edit router: http.Router<Text>) {
   router.read("GET /clients/:client/questions", list)
@@ -61,6 +62,12 @@ pub fn listed(
   id: Str,
   stored: Private<Question>,
 ) -> SharedQuestion? {
+  spec unfiltered = notebook.read_question(id, stored)
+  spec is_match = stored.owner == notebook.viewer.client_id()
+    and row_of(stored)?.upgrade is some(asked)
+    and upgrade_to == asked.target
+  claim result == if upgrade_to is none or is_match { unfiltered } else { none }
+
   shared = try notebook.read_question(id, stored)
   if is_wanted(shared.upgrade, upgrade_to) { shared } else { none }
 }

@@ -152,6 +152,7 @@ pub State is saved_state.Stored {
       proved require every client: Text { names_known_releases(before, after, client) }
       proved require every id: Text { is_asked_fairly(before, after, id) }
       proved require every id: Text { has_true_authors(before, after, tx, id) }
+      proved require every id: Text { names_its_upgrade(before, after, id) }
     }
   }
 }
@@ -206,6 +207,18 @@ spec fn has_true_authors(before: State, after: State, tx: Tx, id: Text) -> Bool 
   match before.questions.contents().get(id) {
     none => now.by == tx.user_id and now.answer is none
     some(earlier) => tx.role >= engineer_role or row_of(earlier) == now
+  }
+}
+
+// A new question names the releases that its client has saved. No later write changes those, or
+// gives any to a question that has none.
+spec fn names_its_upgrade(before: State, after: State, id: Text) -> Bool {
+  stored = after.questions.contents().get(id) else return true
+  now = row_of(stored) else return false
+  match before.questions.contents().get(id) {
+    none => upgrade_of(before, stored.owner) is some(Upgrade { installed, target, .. })
+      and now.upgrade == AskedUpgrade { installed, target }
+    some(earlier) => row_of(earlier) is some(was) and now.upgrade == was.upgrade
   }
 }
 
