@@ -156,6 +156,12 @@ def main(release_count=300, change_count=500, question_count=200):
             acknowledge(admin, (f"{client}/notes/{change}", entry["version"]))
         with timed("read every page of the questions"):
             assert len(list(admin.pages(f"{client}/questions"))) == question_count
+        for reader, path in [(admin, f"{client}/questions"), (engineer, "/questions")]:
+            with timed("read every page of those about the earlier target"):
+                upgrades = [item["upgrade"] for item in reader.pages(path, "&upgrade_to=r1")]
+            assert upgrades == [{"installed": "r0", "target": "r1"}] * question_count
+            with timed("find that none is about the present target"):
+                assert list(reader.pages(path, f"&upgrade_to=r{release_count - 1}")) == []
 
         other = "/clients/" + engineer.call("POST", "/clients", upgrade | {"target": "r0"}, 201)["id"]
         with timed("find that no question reaches another client"):

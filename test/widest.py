@@ -41,3 +41,5 @@ with running_server():
     admin.call("PATCH", client, upgrade | {"target": others[1]})
     question = admin.call("POST", f"{client}/notes/{change}/questions", {"text": "q" * 4_000}, 201)
     engineer.call("PUT", f"/questions/{question['id']}/answer", {"text": "a" * 4_000})
+    [shown] = admin.pages(f"{client}/notes/{change}/questions", f"&upgrade_to={others[1]}")
+    assert shown["upgrade"] == {"installed": first, "target": others[1]}
