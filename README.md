@@ -47,6 +47,7 @@ api $ann PATCH $acme '{"installed":"1.0"}'  # From 1.0 it's new, and has an acti
 version=$(api $ann GET $acme/notes/$change | field version)
 api $ann PUT $acme/notes/$change/acknowledgment "{\"version\":\"$version\"}"
 api $ann POST $acme/notes/$change/questions '{"text":"Are closed pay runs affected?"}'
+api $ann GET "$acme/questions?upgrade_to=2.1"  # That question names the upgrade from 1.0 to 2.1.
 ```
 
 **Put nothing confidential in a question or its answer.** A client's administrators may name any
@@ -76,10 +77,11 @@ write that repeats an `Idempotency-Key` header is only done once.
 | | `PUT`, `DELETE /changes/:id/history/:release` | `event` (`shipped`, `copied` or `reversed`), and for a reversal the `action` that it leaves, or null |
 | | `POST /clients` | `name`, `installed`, `target`, `modules` |
 | | `PUT`, `DELETE /clients/:client/administrators/:id` | |
-| | `GET /questions`, `DELETE /questions/:id` | `?unanswered=true` |
+| | `GET /questions`, `DELETE /questions/:id` | `?unanswered=true`, `?upgrade_to=` |
 | | `PUT /questions/:id/answer` | `text` |
 | Engineers and administrators | `GET /modules`, `GET /releases` | |
-| | `GET /clients/:client`, and below it `/administrators`, `/questions`, `/notes`, `/notes/:change` and `/notes/:change/questions` | for `/notes`, `?status=` and `?unacknowledged=true`; for it and `/notes/:change`, `?target=` |
+| | `GET /clients/:client`, and below it `/administrators`, `/notes` and `/notes/:change` | for `/notes`, `?status=` and `?unacknowledged=true`; for it and `/notes/:change`, `?target=` |
+| | `GET /clients/:client/questions`, `GET /clients/:client/notes/:change/questions` | `?upgrade_to=` |
 | | `GET /clients/:client/targets` | `?branch=`, `?has=`, `?nothing_missing=true` |
 | The client's administrators | `PATCH /clients/:client` | any of `installed`, `target`, `modules` |
 | | `PUT`, `DELETE /clients/:client/notes/:change/acknowledgment` | the entry's `version` |
@@ -120,6 +122,23 @@ Changing the target drops some acknowledgments for good, so look first, as Ann d
 | `unacknowledged` | The entries that have actions, and wouldn't be acknowledged |
 | `dropped` | The changes that are acknowledged now and wouldn't be, including those that would have no entry |
 
+## Which upgrade a question was about
+
+Each question has its client's saved releases, as they were at the moment of asking:
+
+    "upgrade": {"installed": "1.1", "target": "2.0"}
+
+The asker doesn't send that, and nothing edits it, even if one of those releases is removed. It's null
+for a question that was asked before the service kept it. **It's also null in other clients' lists,**
+since a client's releases are private. Engineers see every client's in `GET /questions`.
+
+All three lists take `?upgrade_to=RELEASE`, which keeps the questions whose `upgrade` has exactly that
+target. A null never matches, so a client only finds its own questions this way. A name that no question
+has gives an empty list, and an empty name counts as left out. It combines with `?unanswered=true`, and
+keeps the order and paging.
+
+Once a question has been saved with an upgrade, earlier versions of the service refuse that data.
+
 ## What's proved, and what isn't
 
 The numbers are those of the rules in NOTES.md. The proofs cover calls that don't panic, and they
@@ -141,9 +160,12 @@ trust the store and sign-in.
 - The check before an acknowledgment passes exactly when the entry has an action, and the version that
   was sent is its present one (4).
 - A question is shown exactly when it's the client's own, or the client faces its change (5).
+- It shows the upgrade that was saved with it if it's the client's own, and otherwise null.
+  `?upgrade_to=` keeps it exactly when it's the client's own, and names that target (6, 11).
 - Those, and a client's upgrade, are open to its administrators and engineers, and nobody else (6).
 - Anyone else gets the same upgrade, entry, question or refusal whatever that client does to its
-  upgrade or acknowledgments. Another client's question looks the same whoever asked it (6).
+  upgrade or acknowledgments. Another client's question looks the same whoever asked it, and whatever
+  upgrade they had, with or without a filter (6).
 
 **Proved of each entry in a preview:**
 - It's the very entry, with the same version and acknowledgment, that the client would get just after
@@ -167,6 +189,8 @@ The compiler checks that neither a preview nor the list saves anything (10).
   A new acknowledgment is of the entry as it then reads, and names the administrator who gave it (4).
 - A new question is about a change that its client faces, names the person who asked, and has no
   answer. Only its answer is ever edited, and only by an engineer (5, 7).
+- A new question names the installed release and target that its client has saved. No later write
+  changes those, or gives any to a question that has none (11).
 - A client is only given releases that exist.
 - Only a client's administrators change its upgrade and acknowledgments, or ask in its name. Only
   they and engineers edit or remove its questions (6).
@@ -183,14 +207,15 @@ compare, the request does that first and tries again. That it then succeeds is o
 different, known release; every reversal reverses something; and the quota of questions.
 
 **Only tested:** that a valid write is accepted, and saves what was sent; sign-in, the limit on
-sign-ups, and that only the owner appoints engineers; replacing the owner; and races, crashes and disk
-faults.
+sign-ups, and that only the owner appoints engineers; replacing the owner; what engineers are shown of
+questions, and their filters; and races, crashes and disk faults.
+- test/old_questions.py opens a store that was saved before questions named an upgrade (12).
 - src/model.tests compares the whole server with a plain model of two clients and two changes, with
   modules, edits, acknowledgments, questions, previews, targets and paging.
 - src/counts.tests compares each target's counts with what choosing it gives, on generated trees.
 - src/privacy.tests runs the server twice, with one client's upgrade, acknowledgment or question
-  different, or a different asker. Another client has to be sent the same bytes by every route.
-  Nothing checks how long a reply takes.
+  different, or a question's asker or upgrade. Another client has to be sent the same bytes by every
+  route. Nothing checks how long a reply takes.
 - src/main.tests has each client try every route on the other's data. One of its two runs lets
   questions be shared and leaves out the owner's two routes. The other covers those, and leaves out
   the route that changes an upgrade, and lets `?has=` name any change.
@@ -227,5 +252,6 @@ but any request is cut off after 30 s, and long reads on one core take turns: tw
 at once took 10 s.
 
 Measured by hand: a client's list of questions may go through every client's, at 0.3 s for 10,000 about
-the largest change. Posting a change with 99 reversals, each 9,900 releases deep, holds up other writes
-for 0.6 s, and the store allows a write about 1 s.
+the largest change. So with 50,000 of those, an `?upgrade_to=` that matched none took 1.5 s, against
+0.03 s in the engineers' list. Posting a change with 99 reversals, each 9,900 releases deep, holds up
+other writes for 0.6 s, and the store allows a write about 1 s.
