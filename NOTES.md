@@ -67,6 +67,8 @@
 - Below `/clients/:client`, only that client's own questions show an `upgrade` or match `?upgrade_to=`,
   even for an engineer, who sees those lists as the client does. `GET /questions` has every upgrade.
 - An `upgrade_to` that couldn't be a release's name gives an empty list, as an unknown one does.
+- A repeated `Idempotency-Key` gets the first reply as it was sent, so one that was first sent before
+  questions named an upgrade has no such field.
 - A client's administrators may name any releases and modules, whatever the client really has.
 - An engineer may be a client's administrator, and may appoint themselves. The list of administrators
   and each acknowledgment show who acted.
