@@ -155,17 +155,19 @@ trust the store and sign-in.
   (2, 3).
 - That own action comes once, and last, after every action that a reversal left. It names the release
   since which the target has had the change without a break (8).
-- It shows as acknowledged exactly when the client has acknowledged its present `version`. Two
+- An entry shows as acknowledged exactly when the client has acknowledged its present `version`. Two
   different entries only have the same version if SHA-256 collides (4).
 - The check before an acknowledgment passes exactly when the entry has an action, and the version that
   was sent is its present one (4).
 - A question is shown exactly when it's the client's own, or the client faces its change (5).
-- It shows the upgrade that was saved with it if it's the client's own, and otherwise null.
-  `?upgrade_to=` keeps it exactly when it's the client's own, and names that target (6, 11).
-- Those, and a client's upgrade, are open to its administrators and engineers, and nobody else (6).
-- Anyone else gets the same upgrade, entry, question or refusal whatever that client does to its
-  upgrade or acknowledgments. Another client's question looks the same whoever asked it, and whatever
-  upgrade they had, with or without a filter (6).
+- A client's own question shows the upgrade that was saved with it, and any other shows null.
+  `?upgrade_to=` keeps exactly the client's own questions that name that target (6, 11).
+- Only a client's administrators and the engineers can read its upgrade, its entries and its lists of
+  questions (6).
+- When a client changes its upgrade or acknowledgments, nobody but those people sees a difference in
+  any upgrade, entry, question or refusal (6).
+- Another client's question looks the same whoever asked it, and whatever upgrade they had, with or
+  without a filter (6).
 
 **Proved of each entry in a preview:**
 - It's the very entry, with the same version and acknowledgment, that the client would get just after
@@ -173,14 +175,15 @@ trust the store and sign-in.
 - It's open to the same people as the notes, and refused to them only for an unknown target, or if
   there's no entry. Other clients' upgrades and acknowledgments make no difference to it (6).
 
-These proofs stop at one entry or one question. That a list goes through every row and pages them,
-and that a route passes in the real caller, client and version and sends the result, is only tested.
+These proofs stop at one entry or one question. It's only tested that a list's pages leave none out,
+and that each route uses the caller, client, version and filters of its request, and sends the result.
 
 **Proved of the list of targets:** it's open to the same people as the notes, and refused to them
 only for an unknown change, or a branch that wasn't found (6). **Finding a branch, the filters and the
-counts are only tested** (9), apart from two pieces. A change counts as acknowledged now exactly when
-it is. And taking the records in a target's lineage, earliest first, gives the status and number of
-actions that Plan.entry does. Finding those records, and adding up the changes, is only tested.
+counts are only tested** (9). Just two steps of the counting are proved:
+- It knows exactly which entries are acknowledged now.
+- Given a change's records in the target and the releases before it, earliest first, it finds the same
+  status and number of actions as the notes do. Finding those records is only tested.
 
 The compiler checks that neither a preview nor the list saves anything (10).
 
@@ -193,15 +196,18 @@ The compiler checks that neither a preview nor the list saves anything (10).
   changes those, or gives any to a question that has none (11).
 - A client is only given releases that exist.
 - Only a client's administrators change its upgrade and acknowledgments, or ask in its name. Only
-  they and engineers edit or remove its questions (6).
-- Only engineers add clients, or change modules, releases, changes and administrators (7).
-- A release is added below the one that it follows, and never moves. A change is never removed.
+  they and engineers remove its questions (6).
+- Only engineers add clients, appoint or dismiss administrators, or change the record of modules,
+  releases and changes (7). An engineer may appoint themselves, and then act for that client.
+- A release comes after the one that it follows, and is never edited. A change is never removed.
 
 The last three are also checked on every write.
 
-**Proved of the code that saves an upgrade:** saving the same one again drops no acknowledgment, and
-dropping acknowledgments compares at most 100 entries while other writes wait. If more are left to
-compare, the request does that first and tries again. That it then succeeds is only tested.
+**Proved of the code that saves an upgrade:**
+- Saving the same one again, with its modules in the same order, drops no acknowledgment.
+- At most 100 entries are compared while other writes wait. If more are left to compare, the request
+  does that first and tries again, and it's only tested that it then succeeds. How long other writes
+  wait isn't proved: that grows with the client's acknowledgments (see "At the limits").
 
 **Only checked on every write:** a release that's in use stays; each of a change's records is for a
 different, known release; every reversal reverses something; and the quota of questions.
