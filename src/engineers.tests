@@ -1,5 +1,7 @@
-import server/scenarios
-import ./scenes { id_of, log_in, sign_up, with_server }
+import server/scenarios { TestClient }
+import ./scenes {
+  Account, TwoClients, add_administrator, id_of, log_in, set_up_two_clients, sign_up, with_server,
+}
 
 test "the owner appoints and dismisses engineers, and nobody else does" with scenarios {
   with_server(() => {
@@ -42,5 +44,101 @@ test "an owner can dismiss every earlier owner, and no later one" with scenarios
     status = dismisser.delete("/engineers/{id_of(dismissed)}").status()
     expect (status, dismissed.get("/questions").status())
       == if subject < caller { (204, 403) } else { (403, 200) }
+  })
+}
+
+fn make_engineer(owner: TestClient, person: TestClient) {
+  expect owner.put("/engineers/{id_of(person)}", "").status() == 204
+}
+
+fn dismiss_engineer(owner: TestClient, person: TestClient) {
+  expect owner.delete("/engineers/{id_of(person)}").status() == 204
+}
+
+data Administrators is Json { administrators: List<Person> }
+
+fn administrators_of(engineer: TestClient, client_path: Str) -> List<Text> {
+  listed = json.decode<Administrators>(engineer.get("{client_path}/administrators").body)
+  listed.administrators.map(person => person.name).sorted()
+}
+
+const no_modules = `{"modules":[]}`
+
+test "a dismissed engineer loses every client, and what they did there stays" with scenarios {
+  with_server(() => {
+    TwoClients { owner, a, acme, bolt } = set_up_two_clients()
+    (eve, sam) = (sign_up("eve"), sign_up("sam"))
+    add_administrator(owner, eve, bolt)
+    make_engineer(owner, eve)
+    add_administrator(eve, eve, acme.path)
+    add_administrator(eve, sam, acme.path)
+    as_eve = Account { ..acme, admin: eve }
+    expect as_eve.acknowledge(a, as_eve.version(a)).status() == 200
+    expect as_eve.ask(a, "Why?").status() == 201
+
+    dismiss_engineer(owner, eve)
+    if each(false, true) {
+      scenarios.kill()
+      scenarios.start([])
+    }
+
+    for path in [acme.path, bolt] {
+      expect eve.patch(path, no_modules).status() == 404 and eve.get(path).status() == 404
+    }
+
+    expect eve.get("/clients").json_at("items") == "[]"
+    expect administrators_of(owner, acme.path) == ["ann", "sam"]
+    expect administrators_of(owner, bolt) == []
+    expect acme.entry(a).text_at("acknowledged.by") == id_of(eve)
+    expect acme.admin.get("{acme.path}/questions").text_at("items.0.text") == "Why?"
+    expect owner.get("/questions").text_at("items.0.by") == id_of(eve)
+  })
+}
+
+test "they can be appointed again, and only an engineer's dismissal ends a place" with scenarios {
+  with_server(() => {
+    TwoClients { owner, acme, bolt, .. } = set_up_two_clients()
+    eve = sign_up("eve")
+    make_engineer(owner, eve)
+    add_administrator(eve, eve, acme.path)
+    dismiss_engineer(owner, eve)
+    make_engineer(owner, eve)
+    expect eve.patch(acme.path, no_modules).status() == 403
+
+    dismiss_engineer(owner, eve)
+    add_administrator(owner, eve, bolt)
+    expect eve.get("{bolt}/notes").status() == 200
+
+    dismiss_engineer(owner, eve)
+    dismiss_engineer(owner, acme.admin)
+    expect owner.delete("/engineers/nobody").status() == 404
+    expect administrators_of(owner, bolt) == ["eve"]
+    expect administrators_of(owner, acme.path) == ["ann"]
+  })
+}
+
+test "an earlier owner loses their clients too" with scenarios {
+  with_server(() => {
+    TwoClients { owner, acme, .. } = set_up_two_clients()
+    scenarios.start(["OWNER_NAME=heir", "OWNER_PASSWORD=heir password"])
+    add_administrator(owner, owner, acme.path)
+    dismiss_engineer(log_in("heir"), owner)
+    expect owner.get(acme.path).status() == 404
+  })
+}
+
+// The first reply was given at the role that Eve has again once she's dismissed.
+test "repeating an old write doesn't show a dismissed engineer their client" with scenarios {
+  with_server(() => {
+    TwoClients { owner, bolt, .. } = set_up_two_clients()
+    eve = sign_up("eve")
+    add_administrator(owner, eve, bolt)
+    keyed = eve.with_header("idempotency-key", "move")
+    expect keyed.patch(bolt, `{"target":"2.1"}`).status() == 200
+
+    make_engineer(owner, eve)
+    dismiss_engineer(owner, eve)
+    repeat = keyed.patch(bolt, `{"target":"2.1"}`)
+    expect repeat.status() == 409 and repeat.text_at("error") == "already_done"
   })
 }

@@ -80,6 +80,28 @@ pub fn add_client(
   Account { path: "/clients/{id}", admin }
 }
 
+// Fix A is shipped in 2.1 and copied to 1.1, and both clients go from 1.0 to 2.2. Ann administers
+// Acme, and nobody administers Bolt, so `bolt` is only its path.
+pub data TwoClients { owner: TestClient, a: Text, acme: Account, bolt: Text }
+
+pub fn set_up_two_clients() -> TwoClients {
+  owner = set_up_catalog()
+  a = post_change(owner, "A", action: "Recalculate")
+  record(owner, a, "2.1", shipped)
+  record(owner, a, "1.1", copied)
+  bolt = `{"name":"Bolt","installed":"1.0","target":"2.2","modules":["payroll"]}`
+  TwoClients {
+    owner,
+    a,
+    acme: add_client(owner, "ann", "1.0", "2.2"),
+    bolt: "/clients/{owner.post("/clients", bolt).text_at("id")}",
+  }
+}
+
+pub fn add_administrator(engineer: TestClient, person: TestClient, client_path: Str) {
+  expect engineer.put("{client_path}/administrators/{id_of(person)}", "").status() == 204
+}
+
 pub fn Account.entry(self, change: Str) -> Reply { @admin.get("{@path}/notes/{change}") }
 
 pub fn Account.version(self, change: Str) -> Text { @entry(change).text_at("version") }
