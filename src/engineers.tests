@@ -1,3 +1,4 @@
+import tasks
 import server/scenarios { TestClient }
 import ./scenes {
   Account, TwoClients, add_administrator, id_of, log_in, set_up_two_clients, sign_up, with_server,
@@ -140,5 +141,42 @@ test "repeating an old write doesn't show a dismissed engineer their client" wit
     dismiss_engineer(owner, eve)
     repeat = keyed.patch(bolt, `{"target":"2.1"}`)
     expect repeat.status() == 409 and repeat.text_at("error") == "already_done"
+  })
+}
+
+test "an engineer can't keep a client by appointing themselves as they're dismissed"
+    with scenarios {
+  set_time_limit(120s)
+  with_server(() => {
+    TwoClients { owner, acme, .. } = set_up_two_clients()
+    eve = sign_up("eve")
+    make_engineer(owner, eve)
+    id = id_of(eve)
+    (_, dismissal) = simulate(only: [], () => {
+      tasks.all(
+        () => eve.put("{acme.path}/administrators/{id}", ""),
+        () => owner.delete("/engineers/{id}"),
+      )
+    })
+
+    expect dismissal.status() == 204 and eve.get(acme.path).status() == 404
+  })
+}
+
+test "whatever fails, an engineer's role and places end together" with scenarios {
+  set_time_limit(120s)
+  with_server(() => {
+    TwoClients { owner, acme, bolt, .. } = set_up_two_clients()
+    eve = sign_up("eve")
+    make_engineer(owner, eve)
+    for path in [acme.path, bolt] { add_administrator(eve, eve, path) }
+    id = id_of(eve)
+
+    reply = simulate(() => owner.delete("/engineers/{id}"))
+    is_dismissed = eve.get("/engineers").status() == 403
+    if reply.end is :status(204) { expect is_dismissed }
+    for path in [acme.path, bolt] {
+      expect administrators_of(owner, path).has("eve") == not is_dismissed
+    }
   })
 }

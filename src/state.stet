@@ -129,6 +129,12 @@ pub State is saved_state.Stored {
     kept_is_appointed = tx.keeps_rule("only engineers appoint administrators", is_appointed)
     proved require kept_is_appointed
 
+    leaves_no_place = tx.members.new_roles().all(given => {
+      given.role >= engineer_role or administrators.count_by(it => it.member, given.id) == 0
+    })
+
+    tx.guard_rule("a dismissed engineer administers no client", leaves_no_place)
+
     plans_upgrade = clients.all_changes(before.clients, (id, was, _) => {
       if was is none { is_engineer } else { before.administrators.has((id, tx.user_id)) }
     })

@@ -1,5 +1,6 @@
 // These tests break each rule in `State.rules` on purpose. The routes never do, so nothing else
 // would notice if a rule were weakened or removed.
+import server/members
 import ./posts { Post }
 
 // Returns the rule that the edit breaks, or "" if it breaks none.
@@ -79,6 +80,21 @@ test "a change's history makes sense" {
 test "only engineers appoint administrators" {
   expect by_member("ann", state => state.administrators.put(("acme", "bo"), Administrator {}))
     == "only engineers appoint administrators"
+}
+
+// Returns whether the owner may give this role to someone who administers these clients.
+fn may_give_role(role: Int, clients: [Str]) -> Bool {
+  var state = example(), tx = saved_state.fake_tx("owner", Moment.epoch(), owner_role)
+  eve = members.add_account(edit tx, "eve", members.no_password(), database)
+  for client in clients { state.administrators.put((client, eve.id), Administrator {}) }
+  members.set_role(edit tx, eve.id, role, members.allowed_by_app(), database)
+  saved_state.run_rules(state, state, edit tx)
+  tx.broken_rule is none
+}
+
+test "a dismissed engineer administers no client" {
+  expect may_give_role(0, clients: []) and may_give_role(engineer_role, clients: ["acme"])
+  expect not may_give_role(0, clients: ["acme"])
 }
 
 test "only its administrators act for a client" {
