@@ -25,6 +25,7 @@
 11. The upgrade that a question names is the one that its client had saved when it was asked, whatever
     happens afterwards.
 12. Questions and answers that were saved before questions named an upgrade are all still there.
+13. A dismissed engineer can't see or change any client, unless they're appointed again afterwards.
 
 ## Other rules
 - A release has what the release that it follows had, apart from its own records. Names and dates
@@ -72,6 +73,8 @@
 - A client's administrators may name any releases and modules, whatever the client really has.
 - An engineer may be a client's administrator, and may appoint themselves. The list of administrators
   and each acknowledgment show who acted.
+- An earlier owner whom a later one appoints as an engineer stops being an owner. That's no dismissal,
+  so they keep their clients.
 - Clients see the newest question first, and engineers the oldest. A new answer replaces the last.
 - A page is never empty while it has a `next`, however far a list has to search to fill it.
 - Anyone may sign up, but sees nothing until they're appointed by their account's id. Sign-ups are

@@ -100,6 +100,18 @@ The `actions` are those that reversals on the way left, and then the post's own 
 change. So a client who keeps a fix that was reversed and shipped again may be told "Turn off rounding"
 at 2.1, and then "Turn on rounding" at 2.2.
 
+## Dismissing an engineer
+
+`DELETE /engineers/:id` dismisses an engineer or an earlier owner, and ends all their places as a client's
+administrator, whoever gave them. Their acknowledgments and questions stay, in their name, and they can
+be appointed again. For someone who isn't an engineer it changes nothing.
+
+**Other accounts that they appointed stay,** and one of those could be their own under another name. So
+read each client's `/administrators`, and `/engineers` too if they were an owner.
+
+Those whom an earlier version of the service dismissed still have their places. To end them all, make
+that person an engineer, and dismiss them again at once.
+
 ## Picking a target
 
 Changing the target drops some acknowledgments for good, so look first, as Ann does above.
@@ -209,8 +221,12 @@ The last three are also checked on every write.
   does that first and tries again, and it's only tested that it then succeeds. How long other writes
   wait isn't proved: that grows with the client's acknowledgments (see "At the limits").
 
-**Only checked on every write:** a release that's in use stays; each of a change's records is for a
-different, known release; every reversal reverses something; and the quota of questions.
+**Proved of the step that ends a dismissed engineer's places:** it removes all of theirs, and nobody
+else's (13).
+
+**Only checked on every write:** one that dismisses an engineer leaves them no client (13); a release
+that's in use stays; each of a change's records is for a different, known release; every reversal
+reverses something; and the quota of questions.
 
 **Only tested:** that a valid write is accepted, and saves what was sent; sign-in, the limit on
 sign-ups, and that only the owner appoints engineers; replacing the owner; what engineers are shown of

@@ -1,12 +1,13 @@
 // The owner appoints and dismisses engineers. People are named by their account's id, since anyone
 // can sign up under any name.
+import error
 import json { Json }
 import server/http { Request, Response, Staff }
 import server/members
 import server/verbs { Verbs }
 import ./access
 import ./accounts { Person }
-import ./state { database, engineer_role, owner_role }
+import ./state { Administrators, database, engineer_role, owner_role }
 
 pub fn add_routes(edit router: http.Router<Text>) {
   router.read("GET /engineers", list)
@@ -30,17 +31,39 @@ fn list(_: Staff<Text>) -> Engineers {
 }
 
 fn appoint(caller: Staff<Text>, request: Request, id: Str) -> Response {
-  set_role(caller, request, id, engineer_role)
-}
-
-fn dismiss(caller: Staff<Text>, request: Request, id: Str) -> Response {
-  set_role(caller, request, id, 0)
-}
-
-fn set_role(caller: Staff<Text>, request: Request, id: Str, role: Int) -> Response {
   access.require_owner(caller)
   database.write(request, caller, (_, tx) => {
-    members.set_role(edit tx, id, role, members.as_staff(caller), database)
+    members.set_role(edit tx, id, engineer_role, members.as_staff(caller), database)
     http.empty(204)
   })
+}
+
+// An engineer can appoint themselves to any client, so their places there end along with the role.
+fn dismiss(caller: Staff<Text>, request: Request, id: Str) -> Response {
+  access.require_owner(caller)
+  database.write(request, caller, (state, tx) => {
+    if error.found(tx.members.get(id)).role >= engineer_role {
+      members.set_role(edit tx, id, 0, members.as_staff(caller), database)
+      end_places(edit state.administrators, id)
+      tx.withhold_stored_responses(id)
+    }
+
+    http.empty(204)
+  })
+}
+
+fn end_places(edit administrators: Administrators, member: Str) {
+  claim every key: (Text, Text) {
+    administrators.row(key) == if key.1 == member { none } else { (old administrators).row(key) }
+  }
+
+  places = administrators.all_with_key(it => it.member, member).keys()
+  for done, place in places {
+    invariant every key: (Text, Text) {
+      administrators.row(key)
+        == if places[..done].has(key) { none } else { (old administrators).row(key) }
+    }
+
+    administrators.remove(place)
+  }
 }

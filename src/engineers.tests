@@ -56,10 +56,10 @@ fn dismiss_engineer(owner: TestClient, person: TestClient) {
   expect owner.delete("/engineers/{id_of(person)}").status() == 204
 }
 
-data Administrators is Json { administrators: List<Person> }
+data Listed is Json { administrators: List<Person> }
 
 fn administrators_of(engineer: TestClient, client_path: Str) -> List<Text> {
-  listed = json.decode<Administrators>(engineer.get("{client_path}/administrators").body)
+  listed = json.decode<Listed>(engineer.get("{client_path}/administrators").body)
   listed.administrators.map(person => person.name).sorted()
 }
 
