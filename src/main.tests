@@ -4,8 +4,8 @@ import server/access_test { Customer }
 import server/request_search
 import server/scenarios
 import ./scenes {
-  add_client, add_release, copied, id_of, log_in, post_change, record, reversed, set_up_catalog,
-  shipped, sign_up,
+  add_administrator, add_client, add_release, copied, id_of, log_in, post_change, record, reversed,
+  set_up_catalog, shipped, sign_up,
 }
 
 const staff_only: List<Text> = [
@@ -49,11 +49,19 @@ fn set_up_customer(name: Str) -> Customer {
   expect add_release(eve, "2.3", "2.x", follows: "2.2") == 201
   expect eve.delete("/releases/2.3").status() == 204
 
+  (owner, insider) = (log_in("owner"), sign_up("{name}_insider"))
+  role = "/engineers/{id_of(insider)}"
+  expect owner.put(role, "").status() == 204
+  add_administrator(insider, insider, client.path)
+
   Customer {
     people: [client.admin],
     staff: [eve],
     staff_only,
-    leavers: [(spare, eve.new_request("DELETE", seat, ""))],
+    leavers: [
+      (spare, eve.new_request("DELETE", seat, "")),
+      (insider, owner.new_request("DELETE", role, "")),
+    ],
   }
 }
 
