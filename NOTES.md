@@ -75,6 +75,8 @@
   and each acknowledgment show who acted.
 - An earlier owner whom a later one appoints as an engineer stops being an owner. That's no dismissal,
   so they keep their clients.
+- An engineer's role and places end in one write, unless they have over 10,000 places. Some of those go
+  first, so a dismissal that's cut short may leave an engineer with fewer, and can be sent again.
 - Clients see the newest question first, and engineers the oldest. A new answer replaces the last.
 - A page is never empty while it has a `next`, however far a list has to search to fill it.
 - Anyone may sign up, but sees nothing until they're appointed by their account's id. Sign-ups are

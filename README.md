@@ -221,8 +221,8 @@ The last three are also checked on every write.
   does that first and tries again, and it's only tested that it then succeeds. How long other writes
   wait isn't proved: that grows with the client's acknowledgments (see "At the limits").
 
-**Proved of the step that ends a dismissed engineer's places:** it removes all of theirs, and nobody
-else's (13).
+**Proved of the last step of an engineer's dismissal:** it removes all their places, and nobody else's
+(13). If they have over 10,000, earlier steps remove some, and those are only tested.
 
 **Only checked on every write:** one that dismisses an engineer leaves them no client (13); a release
 that's in use stays; each of a change's records is for a different, known release; every reversal
@@ -254,6 +254,8 @@ the whole notes took about 15 s.
 
 slow/overlapping.py sends three changes of target at once, with 14,000 such entries. They were all saved
 in about 6 s.
+
+test/dismissal.py dismisses an engineer who administers 21,000 clients, in 0.1 s. With 700,000 it took 3 s.
 
 Every page of `/targets` is whole, and takes about the same time whatever its filters and `limit`,
 since each one counts for every release. Most of that goes on checking the versions of
