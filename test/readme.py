@@ -1,0 +1,60 @@
+#!/usr/bin/env python3
+"""Runs README.md's examples as they're shown, but for the port."""
+import os
+import re
+import subprocess
+from pathlib import Path
+
+from run import OWNER, Caller, running_server
+
+README = (Path(__file__).parent.parent / "README.md").read_text()
+
+
+def example(heading):
+    section = re.search(rf"^## {heading}\n(.*?)^## ", README, re.M | re.S)
+    assert section, f"README.md has no section '{heading}'"
+    [script] = re.findall(r"^```sh\n(.*?)^```", section[1], re.M | re.S)
+    return script.replace(":8080", ":" + os.environ["PORT"])
+
+
+def run_shell(script, **variables):
+    return subprocess.check_output(["sh", "-ec", script], env=os.environ | variables, text=True)
+
+
+def printed_actions(owner, installed, target):
+    """Adds a client with this upgrade, and returns what the example prints for it."""
+    engineer = Caller(owner)
+    upgrade = {"name": "Bolt", "installed": installed, "target": target, "modules": ["payroll"]}
+    client = "/clients/" + engineer.call("POST", "/clients", upgrade, 201)["id"]
+    engineer.call("PUT", f"{client}/administrators/{ann['id']}", status=204)
+    printed = run_shell(example("The order of actions"), ann=ann["token"], acme=client)
+    return client, printed.splitlines()
+
+
+def add_release(engineer, name, branch, follows):
+    engineer.call("POST", "/releases", {"name": name, "branch": branch, "follows": follows}, 201)
+
+
+def post_change(engineer, action, history):
+    post = {"title": action, "kind": "fix", "modules": ["payroll"], "action": action}
+    engineer.call("POST", "/changes", post | {"history": history}, 201)
+
+
+with running_server():
+    # This leaves Ann, releases 1.0 to 2.1, and a fix in 2.1 and 1.1.
+    printed = run_shell(example("Running it") + example("The order of actions"))
+    assert '"error"' not in printed, printed
+    assert printed.endswith("\n2.1: Recalculate open pay runs\n"), printed
+
+    owner = Caller().call("POST", "/login", OWNER)
+    ann = Caller().call("POST", "/login", {"name": "ann", "password": "her own password"})
+    engineer = Caller(owner)
+    add_release(engineer, "2.2", "2.x", follows="2.1")
+    add_release(engineer, "10.0", "10.x", follows="2.2")
+    for action, release in [("Rebuild", "10.0"), ("Drop", "2.2"), ("Copy", "2.0")]:
+        post_change(engineer, action, [{"release": release, "event": "shipped"}])
+
+    client, actions = printed_actions(owner, "1.0", "10.0")
+    assert actions == ["2.0: Copy", "2.1: Recalculate open pay runs", "2.2: Drop", "10.0: Rebuild"]
+    titles = [entry["title"] for entry in Caller(ann).pages(f"{client}/notes")]
+    assert titles == ["Round overtime correctly", "Rebuild", "Drop", "Copy"]
