@@ -1,6 +1,7 @@
 #!/usr/bin/env python3
 """Runs README.md's examples as they're shown, but for the port."""
 import os
+import random
 import re
 import subprocess
 from pathlib import Path
@@ -40,6 +41,33 @@ def post_change(engineer, action, history):
     engineer.call("POST", "/changes", post | {"history": history}, 201)
 
 
+def check_drawn_upgrade(owner, seed):
+    """The notes and the releases fill several pages, and names and branches are in no order."""
+    draw, engineer = random.Random(seed), Caller(owner)
+    way = [f"{seed}.{number}" for number in draw.sample(range(1_000), 120)]
+    for place, name in enumerate(way):
+        if place % 7 == 0:
+            branch = f"b{name}"
+        add_release(engineer, name, branch, follows=way[place - 1] if place else "1.0")
+        add_release(engineer, f"{name}-side", f"{name}-side", follows=name)
+
+    expected = {name: [] for name in way}
+    for number in range(120):
+        # Each is shipped, and may then be reversed and shipped again.
+        places = sorted(draw.sample(range(1, len(way)), draw.randint(1, 3)))
+        history = [{"release": way[place], "event": "shipped"} for place in places]
+        if len(history) > 1:
+            history[1] |= {"event": "reversed", "action": f"Undo {number}"}
+            expected[way[places[1]]].append(f"Undo {number}")
+        if len(history) != 2:
+            expected[way[places[-1]]].append(f"Do {number}")
+        post_change(engineer, f"Do {number}", history)
+
+    _, lines = printed_actions(owner, way[0], way[-1])
+    assert [line.split(": ")[0] for line in lines] == [name for name in way for _ in expected[name]]
+    assert sorted(lines) == sorted(f"{name}: {text}" for name in way for text in expected[name])
+
+
 with running_server():
     # This leaves Ann, releases 1.0 to 2.1, and a fix in 2.1 and 1.1.
     printed = run_shell(example("Running it") + example("The order of actions"))
@@ -58,3 +86,6 @@ with running_server():
     assert actions == ["2.0: Copy", "2.1: Recalculate open pay runs", "2.2: Drop", "10.0: Rebuild"]
     titles = [entry["title"] for entry in Caller(ann).pages(f"{client}/notes")]
     assert titles == ["Round overtime correctly", "Rebuild", "Drop", "Copy"]
+
+    for seed in range(3):
+        check_drawn_upgrade(owner, seed)
