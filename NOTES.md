@@ -43,7 +43,7 @@
 - A change's own action is asked of those who gain the change, and of those who have it in both
   releases if a reversal on the way left an action. It comes once, and last, and names the release
   since which the target has had the change without a break. It's never asked if the target lacks it.
-- Entries are in the order that their changes were posted. An entry's actions are in release order.
+- An entry's actions are in release order.
 - An acknowledgment covers all of an entry's actions, for the whole client. An entry with no actions
   can't be acknowledged. Acknowledging again keeps the first name and time.
 - Entries are identical if everything that they show is, including their releases. So moving the

@@ -100,6 +100,54 @@ The `actions` are those that reversals on the way left, and then the post's own 
 change. So a client who keeps a fix that was reversed and shipped again may be told "Turn off rounding"
 at 2.1, and then "Turn on rounding" at 2.2.
 
+## The order of actions
+
+**The notes aren't a checklist, so don't work down them.** Entries are in the order that they were
+posted, and one entry can have actions at several releases. "Drop the old column" for 2.2 may be listed
+before "Copy the old column" for 2.1.
+
+**Do the actions in the order in which their releases lead to the target.** Each action names its
+`release`, and each release names the one that it `follows`. Go by that, and not by their names or as
+`/releases` lists them. The service knows no order within a release.
+
+This prints all of a client's actions in that order, whether or not they're acknowledged. It takes an
+administrator's token and the client's path, which here are those from "Running it":
+
+```sh
+python3 - "$ann" "$acme" <<'END'
+import json, sys
+from urllib.parse import urlencode
+from urllib.request import Request, urlopen
+
+token, client = sys.argv[1:]
+
+def get(path):
+    request = Request("http://127.0.0.1:8080" + path, headers={"Authorization": "Bearer " + token})
+    return json.load(urlopen(request))
+
+def every_item(path, **query):
+    cursor = ""
+    while cursor is not None:
+        page = get(path + "?" + urlencode({**query, "from": cursor}))
+        yield from page["items"]
+        cursor = page["next"]
+
+target = get(client)["target"]
+follows = {release["name"]: release["follows"] for release in every_item("/releases")}
+
+# Walk back from the target to the very first release.
+steps_back, release = {}, target
+while release is not None:
+    steps_back[release] = len(steps_back)
+    release = follows[release]
+
+entries = every_item(client + "/notes", target=target)
+actions = [action for entry in entries for action in entry["actions"]]
+for action in sorted(actions, key=lambda action: -steps_back[action["release"]]):
+    print(action["release"] + ": " + action["text"])
+END
+```
+
 ## Dismissing an engineer
 
 `DELETE /engineers/:id` dismisses an engineer or an earlier owner, and ends all their places as a client's
@@ -232,6 +280,7 @@ reverses something; and the quota of questions.
 sign-ups, and that only the owner appoints engineers; replacing the owner; what engineers are shown of
 questions, and their filters; and races, crashes and disk faults.
 - test/old_questions.py opens a store that was saved before questions named an upgrade (12).
+- test/readme.py runs this page's examples, and checks the order of actions on generated upgrades.
 - src/model.tests compares the whole server with a plain model of two clients and two changes, with
   modules, edits, acknowledgments, questions, previews, targets and paging.
 - src/counts.tests compares each target's counts with what choosing it gives, on generated trees.
