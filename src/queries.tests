@@ -1,0 +1,49 @@
+import server/scenarios { Reply, anonymous }
+import ./scenes { TwoClients, set_up_two_clients, sign_up, with_server }
+
+fn expect_unknown(reply: Reply, name: Str) {
+  expect reply.status() == 400
+  expect reply.text_at("error") == "unknown_name" and reply.text_at("field") == name
+}
+
+test "a misspelled filter is refused" with scenarios {
+  with_server(() => {
+    TwoClients { owner, a, acme, .. } = set_up_two_clients()
+    (ann, path) = (acme.admin, acme.path)
+    expect_unknown(ann.get("{path}/targets?nothing-missing=true"), "nothing-missing")
+    expect_unknown(ann.get("{path}/targets?Branch=2.x"), "Branch")
+    expect_unknown(ann.get("{path}/targets?target=2.0"), "target")
+    expect_unknown(ann.get("{path}/notes?unacknowleged="), "unacknowleged")
+    expect_unknown(ann.get("{path}/notes/{a}?traget=2.0"), "traget")
+    expect_unknown(ann.get("{path}/notes/{a}?limit=5"), "limit")
+    expect_unknown(ann.get("{path}/questions?target=2.0"), "target")
+    expect_unknown(ann.get("/releases?page=2"), "page")
+    expect_unknown(owner.get("/questions?unanswerd=true"), "unanswerd")
+  })
+}
+
+test "empty values, writes and reads that take no query are let through" with scenarios {
+  with_server(() => {
+    TwoClients { a, acme, .. } = set_up_two_clients()
+    (ann, path) = (acme.admin, acme.path)
+    expect ann.get("{path}/notes?target=&from=&limit=5").status() == 200
+    expect ann.get("{path}/notes?").status() == 200
+    expect ann.get("/me?x=1").status() == 200 and ann.get("/healthz?x=1").status() == 200
+
+    asked = ann.post("{path}/notes/{a}/questions?target=2.0", `{"text":"Why?"}`)
+    expect asked.status() == 201 and asked.text_at("upgrade.target") == "2.2"
+  })
+}
+
+test "it's refused after sign-in, and before the client is looked up" with scenarios {
+  with_server(() => {
+    TwoClients { acme, .. } = set_up_two_clients()
+    expect anonymous().get("{acme.path}/notes?traget=2.0").status() == 401
+    expect acme.admin.get("/questions?unanswerd=true").status() == 403
+
+    stranger = sign_up("stranger")
+    refusal = stranger.get("{acme.path}/notes?traget=2.0")
+    expect_unknown(refusal, "traget")
+    expect stranger.get("/clients/nobody/notes?traget=2.0").body == refusal.body
+  })
+}
