@@ -47,3 +47,59 @@ test "it's refused after sign-in, and before the client is looked up" with scena
     expect stranger.get("/clients/nobody/notes?traget=2.0").body == refusal.body
   })
 }
+
+// The names that README.md gives each read. One that isn't listed is held to `from` and `limit`.
+table names_taken_by(route: Str) -> Str {
+  "/me" or "/healthz" or "/engineers" or "/changes/:id" => ""
+  "/clients/:client" or "/clients/:client/administrators" => ""
+  "/clients/:client/notes"                   => "from limit target status unacknowledged"
+  "/clients/:client/notes/:change"           => "target"
+  "/clients/:client/targets"                 => "from limit branch has nothing_missing"
+  "/clients/:client/questions"               => "from limit upgrade_to"
+  "/clients/:client/notes/:change/questions" => "from limit upgrade_to"
+  "/questions"                               => "from limit upgrade_to unanswered"
+  else                                       => "from limit"
+}
+
+// Each name as it's sent, and as it's meant.
+const spellings: [(Str, Str)] = [
+  ("Limit", "Limit"),
+  ("li%6dit", "limit"),
+  ("limit+", "limit "),
+  ("limit%5B%5D", "limit[]"),
+  ("?limit", "?limit"),
+  ("x;limit", "x;limit"),
+  ("%zz", "%zz"),
+  ("%C3%A9", "é"),
+]
+
+const every_name =
+  "from limit target status unacknowledged branch has nothing_missing upgrade_to unanswered"
+
+test "every read that takes a query refuses just the names that it doesn't take" with scenarios {
+  set_time_limit(120s)
+  with_server(() => {
+    TwoClients { owner, a, acme, .. } = set_up_two_clients()
+    var names: List<(Str, Str)> = copy spellings[..]
+    for name in every_name.words() { names.push((name, name)) }
+
+    reads = scenarios.served_routes().filter(((method, _)) => method == "GET")
+    expect reads.size >= 16
+    for (_, route) in reads {
+      path = route.replace("/clients/:client", acme.path).replace(":change", a).replace(":id", a)
+      taken = names_taken_by(route).words().list()
+      for (sent, name) in names {
+        for query in ["{sent}", "{sent}=", "&{sent}=1&", "{taken.first() else "x"}=&{sent}=1"] {
+          reply = owner.get("{path}?{query}")
+          if taken.is_empty() {
+            expect reply.status() == 200
+          } else if taken.has(name) {
+            expect not reply.contains("unknown_name")
+          } else {
+            expect_unknown(reply, name)
+          }
+        }
+      }
+    }
+  })
+}
