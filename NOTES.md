@@ -26,6 +26,7 @@
     happens afterwards.
 12. Questions and answers that were saved before questions named an upgrade are all still there.
 13. A dismissed engineer can't see or change any client, unless they're appointed again afterwards.
+14. A read that takes a query never ignores a name in it.
 
 ## Other rules
 - A release has what the release that it follows had, apart from its own records. Names and dates
@@ -61,7 +62,9 @@
   ancestors, less the installed release and its ancestors.
 - An unknown `target`, `branch` or `has` gets 400, but only for a caller who may read the notes. An
   empty one counts as left out. A branch is known while it has a release. A query that can't be read
-  at all gets 400 whoever sends it, and whether or not the client exists.
+  at all, or has an unknown name, gets 400 whether or not the client exists or the caller may see it.
+  Only a 401, or the 403 of an engineers' route, comes sooner.
+- The first unknown name in a query is the one that's refused, even if a value is wrong too.
 - A client faces a change while it has an entry for it, of any status, under its saved target. It can
   only acknowledge or ask about those, and always sees its own questions. Engineers see who asked, and
   other clients never do (rule 6).

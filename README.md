@@ -63,6 +63,9 @@ Bodies are JSON, and a `?` marks a field that may be left out. A long list is `{
 takes `?limit=` (up to 100) and `?from=` the last page's `next`. An error is `{error, message}`. A
 write that repeats an `Idempotency-Key` header is only done once.
 
+A read that takes a query refuses any name that it doesn't take, even with an empty value. That's a 400
+`unknown_name`, whose `field` is the name. Writes, and reads that take no query, ignore one.
+
 | Who | Route | Body or query |
 |-|-|-|
 | Anyone | `POST /join`, `POST /login` | `name`, `password` |
@@ -280,6 +283,7 @@ reverses something; and the quota of questions.
 sign-ups, and that only the owner appoints engineers; replacing the owner; what engineers are shown of
 questions, and their filters; and races, crashes and disk faults.
 - test/old_questions.py opens a store that was saved before questions named an upgrade (12).
+- src/queries.tests sends every read each name that any of them takes, and some misspellings (14).
 - test/readme.py runs this page's examples, and checks the order of actions on generated upgrades.
 - src/model.tests compares the whole server with a plain model of two clients and two changes, with
   modules, edits, acknowledgments, questions, previews, targets and paging.

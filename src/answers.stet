@@ -1,12 +1,13 @@
 // Engineers read every question, answer it, or take down one that shouldn't be shared.
 import error
 import json { Json }
-import server/http { Request, Response, Staff }
+import server/http { Later, Request, Response, Staff }
 import server/private_rows { Private }
 import server/verbs { Verbs }
 import ./access
 import ./names { Message }
 import ./paging { Page, PageSize }
+import ./queries
 import ./questions
 import ./state { AskedUpgrade, database, Question }
 
@@ -41,7 +42,8 @@ data Wanted is http.Query {
   limit: PageSize = 50,
 }
 
-fn list(engineer: Staff<Text>, request: Request, wanted: Wanted) -> Page<QuestionView> {
+fn list(engineer: Staff<Text>, request: Request, query: Later<Wanted>) -> Page<QuestionView> {
+  wanted = queries.read(request, query)
   database.read(request, state => {
     Page.of(state.questions.all().page(wanted.from, wanted.limit, (id, stored) => {
       question = access.whole_question(engineer, stored)

@@ -2,13 +2,14 @@
 import error
 import format { Flat }
 import json { Json }
-import server/http { Created, Patch, Reply, Request, Response, Staff }
+import server/http { Created, Later, Patch, Reply, Request, Response, Staff }
 import server/verbs { Verbs }
 import ./history { Event, Record }
 import ./modules
 import ./names { Instructions, Name }
 import ./paging { Page, Wanted }
 import ./posts { Change, max_records, Post }
+import ./queries
 import ./state { database, State }
 
 pub fn add_routes(edit router: http.Router<Text>) {
@@ -28,7 +29,8 @@ fn view(id: Str, change: Change) -> ChangeView {
   ChangeView { id, post: Flat { value: change.post }, history: change.history }
 }
 
-fn list(_: Staff<Text>, request: Request, wanted: Wanted) -> Page<ChangeView> {
+fn list(_: Staff<Text>, request: Request, query: Later<Wanted>) -> Page<ChangeView> {
+  wanted = queries.read(request, query)
   database.read(request, state => {
     Page.of(state.changes.all().page(wanted.from, wanted.limit, (id, change) => view(id, change)))
   })

@@ -247,9 +247,13 @@ test "a preview doesn't make a client face a change" with scenarios {
     g = "/notes/{cast.ids["G"]}"
     expect add_client(cast.eve, "bolt", "2.0", "2.3").ask(cast.ids["G"], "Why?").status() == 201
     expect cast.headlines("?target=2.3").has("G new") and cast.get("{g}?target=2.3").status() == 200
+    expect cast.get("/questions").int_at("items.size") == 0
+    expect cast.get("{g}/questions").status() == 404
+    for path in ["/questions", "{g}/questions"] {
+      expect cast.get("{path}?target=2.3").text_at("error") == "unknown_name"
+    }
+
     for query in ["", "?target=2.3"] {
-      expect cast.get("/questions{query}").int_at("items.size") == 0
-      expect cast.get("{g}/questions{query}").status() == 404
       asked = cast.acme.admin.post("{cast.acme.path}{g}/questions{query}", `{"text":"Why?"}`)
       expect asked.status() == 404
     }

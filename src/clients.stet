@@ -2,7 +2,7 @@
 import error
 import format { Flat }
 import json { Json }
-import server/http { Created, Patch, Reply, Request, Response, SignedIn, Staff }
+import server/http { Created, Later, Patch, Reply, Request, Response, SignedIn, Staff }
 import server/private_rows { Private }
 import server/verbs { Verbs }
 import ./access { Viewer }
@@ -12,6 +12,7 @@ import ./modules
 import ./names { Title }
 import ./paging { Page, Wanted }
 import ./plans { outline }
+import ./queries
 import ./state { Client, database, State, Upgrade }
 import ./terms { is_identical, plan_of, upgrade_of }
 
@@ -32,7 +33,8 @@ pub fn view_for(state: State, caller: SignedIn<Text>, id: Str) -> ClientView {
   view(id, access.viewer_for(state, caller, id).client(state))
 }
 
-fn list(caller: SignedIn<Text>, request: Request, wanted: Wanted) -> Page<ClientView> {
+fn list(caller: SignedIn<Text>, request: Request, query: Later<Wanted>) -> Page<ClientView> {
+  wanted = queries.read(request, query)
   database.read(request, state => {
     if access.may_see_every_client(caller) {
       rows = state.clients.all()

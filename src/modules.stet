@@ -2,11 +2,12 @@
 // from the clients who use it.
 import error
 import json { Json }
-import server/http { Created, Reply, Request, Response, SignedIn, Staff }
+import server/http { Created, Later, Reply, Request, Response, SignedIn, Staff }
 import server/verbs { Verbs }
 import ./access
 import ./names { Name, Title }
 import ./paging { Page, Wanted }
+import ./queries
 import ./state { database, Module, State }
 
 pub fn add_routes(edit router: http.Router<Text>) {
@@ -16,7 +17,8 @@ pub fn add_routes(edit router: http.Router<Text>) {
 
 data NamedModule is Json { name: Name, title: Title }
 
-fn list(caller: SignedIn<Text>, request: Request, wanted: Wanted) -> Page<NamedModule> {
+fn list(caller: SignedIn<Text>, request: Request, query: Later<Wanted>) -> Page<NamedModule> {
+  wanted = queries.read(request, query)
   database.read(request, state => {
     access.require_catalog_reader(state, caller)
     Page.of(state.modules.all()

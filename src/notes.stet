@@ -2,7 +2,7 @@
 import error
 import format { Flat }
 import json { Json }
-import server/http { Request, SignedIn }
+import server/http { Later, Request, SignedIn }
 import server/verbs { Verbs }
 import ./access { may_view }
 import ./acknowledgments { Receipt }
@@ -11,6 +11,7 @@ import ./history { Status }
 import ./paging { PageSize }
 import ./posts { Change }
 import ./previews { Preview }
+import ./queries
 import ./state { database, State, Upgrade }
 import ./terms { acknowledgment_of, entry_at, is_known_target, stays_acknowledged, upgrade_of }
 
@@ -42,11 +43,19 @@ pub data Wanted is http.Query {
   limit: PageSize = 50,
 }
 
-fn list(caller: SignedIn<Text>, request: Request, client: Str, wanted: Wanted) -> Notes {
+fn list(caller: SignedIn<Text>, request: Request, client: Str, query: Later<Wanted>) -> Notes {
+  wanted = queries.read(request, query)
   database.read(request, state => page_of_notes(state, caller, client, wanted))
 }
 
-fn show(caller: SignedIn<Text>, request: Request, client: Str, change: Str, aim: Aim) -> EntryView {
+fn show(
+  caller: SignedIn<Text>,
+  request: Request,
+  client: Str,
+  change: Str,
+  query: Later<Aim>,
+) -> EntryView {
+  aim = queries.read(request, query)
   database.read(request, state => one_entry(state, caller, client, aim.target, change))
 }
 

@@ -1,12 +1,13 @@
 // Administrators ask about a change, and each question reaches every client who faces that change.
 import error
 import json { Json }
-import server/http { Created, Reply, Request, Response, SignedIn }
+import server/http { Created, Later, Reply, Request, Response, SignedIn }
 import server/private_rows { Private }
 import server/verbs { Verbs }
 import ./access { Notebook, SharedQuestion }
 import ./names { Message }
 import ./paging { Page, PageSize }
+import ./queries
 import ./state { AskedUpgrade, database, Question, Upgrade }
 import ./terms { row_of }
 
@@ -24,8 +25,9 @@ fn list(
   caller: SignedIn<Text>,
   request: Request,
   client: Str,
-  wanted: Wanted,
+  query: Later<Wanted>,
 ) -> Page<SharedQuestion> {
+  wanted = queries.read(request, query)
   database.read(request, state => {
     viewer = access.viewer_for(state, caller, client)
     notebook = viewer.notebook(state)
@@ -41,8 +43,9 @@ fn list_for_entry(
   request: Request,
   client: Str,
   change: Str,
-  wanted: Wanted,
+  query: Later<Wanted>,
 ) -> Page<SharedQuestion> {
+  wanted = queries.read(request, query)
   database.read(request, state => {
     viewer = access.viewer_for(state, caller, client)
     _ = viewer.entry(state, change)

@@ -2,11 +2,12 @@
 // each branch is one line of it.
 import error
 import json { Json }
-import server/http { Created, Reply, Request, Response, SignedIn, Staff }
+import server/http { Created, Later, Reply, Request, Response, SignedIn, Staff }
 import server/verbs { Verbs }
 import ./access
 import ./names { Name }
 import ./paging { Page, Wanted }
+import ./queries
 import ./state { database, Release, State }
 
 pub fn add_routes(edit router: http.Router<Text>) {
@@ -18,7 +19,8 @@ pub fn add_routes(edit router: http.Router<Text>) {
 data NamedRelease { name: Name, branch: Name, follows: Name? }
 NamedRelease is Json { writes_null = true }
 
-fn list(caller: SignedIn<Text>, request: Request, wanted: Wanted) -> Page<NamedRelease> {
+fn list(caller: SignedIn<Text>, request: Request, query: Later<Wanted>) -> Page<NamedRelease> {
+  wanted = queries.read(request, query)
   database.read(request, state => {
     access.require_catalog_reader(state, caller)
     rows = state.releases.all_by(it => it.place)

@@ -2,12 +2,13 @@
 import error
 import format { Flat }
 import json { Json }
-import server/http { Request, SignedIn }
+import server/http { Later, Request, SignedIn }
 import server/verbs { Verbs }
 import ./access { may_view }
 import ./counts { Counts }
 import ./names { Name }
 import ./paging { PageSize }
+import ./queries
 import ./state { database, State, Upgrade }
 import ./terms { upgrade_of }
 import ./trails { Trail }
@@ -32,7 +33,8 @@ data Wanted is http.Query {
   limit: PageSize = 50,
 }
 
-fn list(caller: SignedIn<Text>, request: Request, client: Str, wanted: Wanted) -> Targets {
+fn list(caller: SignedIn<Text>, request: Request, client: Str, query: Later<Wanted>) -> Targets {
+  wanted = queries.read(request, query)
   database.read(request, state => page_of_targets(state, caller, client, wanted))
 }
 
