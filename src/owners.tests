@@ -64,3 +64,62 @@ test "without OWNER_NAME, it starts with its data as it was" with scenarios {
     expect not since.was_logged("OWNER_")
   })
 }
+
+// Each kind of account that OWNER_NAME could name, and what it is to the service.
+type Standing = owner | other | unused | unusable
+
+const names: [(Str, Standing)] = [
+  ("owner", :owner),
+  ("heir", :owner),
+  ("HEIR", :owner),
+  (" heir ", :owner),
+  ("chief@example.com", :owner),
+  ("dismissed", :other),
+  ("demoted", :other),
+  ("eve", :other),
+  ("ann", :other),
+  ("Ann", :other),
+  ("ann@example.com", :other),
+  ("newcomer", :unused),
+  (" Newcomer ", :unused),
+  ("new@example.com", :unused),
+  ("a/b", :unusable),
+  (" ", :unusable),
+]
+
+fn add_every_kind_of_account() {
+  for name in ["dismissed", "demoted", "chief@example.com", "heir"] {
+    start(["OWNER_NAME={name}", "OWNER_PASSWORD={name} password"])
+  }
+
+  heir = log_in("heir")
+  expect heir.delete("/engineers/{id_of(log_in("dismissed"))}").status() == 204
+  for person in [log_in("demoted"), sign_up("eve")] {
+    expect heir.put("/engineers/{id_of(person)}", "").status() == 204
+  }
+
+  for name in ["ann", "ann@example.com"] { _ = sign_up(name) }
+}
+
+test "it starts just when OWNER_NAME is an owner, or can be added as one" with scenarios {
+  set_time_limit(5m)
+  (name, standing) = names[each(0..names.size)]
+  password = each("another-password", "x", "")
+  with_server(() => {
+    add_every_kind_of_account()
+    is_added = standing is :unused and password == "another-password"
+    if standing is not :owner and not is_added {
+      return expect_refused_start("'OWNER_NAME={name}' OWNER_PASSWORD={password}", "OWNER_NAME: ")
+    }
+
+    since = checkpoint()
+    start(["OWNER_NAME={name}", "OWNER_PASSWORD={password}"])
+    account = name.trim().lower_ascii()
+    working = if is_added { "{password}" } else { "{account}+password" }
+    login = anonymous().post("/login", "name={account}&password={working}", :form)
+    owner = scenarios.as_user("named").with_login(login)
+    expect owner.put("/engineers/{id_of(log_in("ann"))}", "").status() == 204
+    expect since.was_logged("OWNER_PASSWORD was ignored") == not is_added
+    expect not since.was_logged("no working admin")
+  })
+}
