@@ -27,6 +27,7 @@
 12. Questions and answers that were saved before questions named an upgrade are all still there.
 13. A dismissed engineer can't see or change any client, unless they're appointed again afterwards.
 14. A read that takes a query never ignores a name in it.
+15. If the service starts with `OWNER_NAME` set, that account is an owner.
 
 ## Other rules
 - A release has what the release that it follows had, apart from its own records. Names and dates
@@ -85,8 +86,8 @@
 - Anyone may sign up, but sees nothing until they're appointed by their account's id. Sign-ups are
   limited for each address (README.md), and not in total. Accounts can't be removed or given a new
   password, so a lost one is dismissed and replaced.
-- To replace the owner, start the service with an unused `OWNER_NAME`. The new owner can dismiss the
-  earlier ones, who keep their rights until then, and can't be dismissed by them.
+- An empty `OWNER_NAME` counts as unset. It finds an account as signing in does, whatever its case.
+- An owner can't dismiss themselves or a later owner.
 - Names of releases, branches and modules are up to 64 of `a-z 0-9 . - _`. A title or a client's name
   may have 200 bytes, a post's body 10,000, an action 2,000, and a question or an answer 4,000.
 - The service holds 1,000 modules, 10,000 releases and 50,000 changes, and answers 507 past those. A

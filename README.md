@@ -202,6 +202,20 @@ keeps the order and paging.
 
 Once a question has been saved with an upgrade, earlier versions of the service refuse that data.
 
+## Replacing an owner
+
+**A start never changes a password.** If `OWNER_NAME` names an owner, the service starts, and logs that
+`OWNER_PASSWORD` was ignored. If it names any other account, or the new owner can't be added, the service
+says why, and exits with a failure without serving. Without `OWNER_NAME`, it adds nobody.
+
+So if an owner's password is lost or has leaked:
+
+1. Restart the service with an `OWNER_NAME` that no account has, and a new `OWNER_PASSWORD`.
+2. Log in as that new owner, and find the earlier one's id in `GET /engineers`.
+3. Send `DELETE /engineers/:id`. **Until then, the earlier owner has all their rights.**
+4. Look over the other engineers and each client's administrators, since those whom they appointed stay.
+5. Keep the new name for later starts, or leave `OWNER_NAME` unset. The dismissed owner's name now fails.
+
 ## What's proved, and what isn't
 
 The numbers are those of the rules in NOTES.md. The proofs cover calls that don't panic, and they
@@ -280,7 +294,7 @@ that's in use stays; each of a change's records is for a different, known releas
 reverses something; and the quota of questions.
 
 **Only tested:** that a valid write is accepted, and saves what was sent; sign-in, the limit on
-sign-ups, and that only the owner appoints engineers; replacing the owner; what engineers are shown of
+sign-ups, and that only the owner appoints engineers; replacing the owner, and which starts are refused (15); what engineers are shown of
 questions, and their filters; and races, crashes and disk faults.
 - test/old_questions.py opens a store that was saved before questions named an upgrade (12).
 - src/queries.tests sends every read each name that any of them takes, and some misspellings (14).

@@ -81,8 +81,9 @@ const names: [(Str, Standing)] = [
   ("Ann", :other),
   ("ann@example.com", :other),
   ("newcomer", :unused),
-  (" Newcomer ", :unused),
+  ("Newcomer", :unused),
   ("new@example.com", :unused),
+  (" newcomer ", :unusable),
   ("a/b", :unusable),
   (" ", :unusable),
 ]
@@ -121,5 +122,15 @@ test "it starts just when OWNER_NAME is an owner, or can be added as one" with s
     expect owner.put("/engineers/{id_of(log_in("ann"))}", "").status() == 204
     expect since.was_logged("OWNER_PASSWORD was ignored") == not is_added
     expect not since.was_logged("no working admin")
+  })
+}
+
+test "whatever fails as a new owner is added, they're one once the service has started"
+    with scenarios {
+  set_time_limit(120s)
+  with_server(() => {
+    first = id_of(log_in("owner"))
+    simulate(() => start(["OWNER_NAME=heir", "OWNER_PASSWORD=heir password"]))
+    expect log_in("heir").delete("/engineers/{first}").status() == 204
   })
 }
