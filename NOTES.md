@@ -72,8 +72,9 @@
 - Below `/clients/:client`, only that client's own questions show an `upgrade` or match `?upgrade_to=`,
   even for an engineer, who sees those lists as the client does. `GET /questions` has every upgrade.
 - An `upgrade_to` that couldn't be a release's name gives an empty list, as an unknown one does.
-- A repeated `Idempotency-Key` gets the first reply as it was sent, so one that was first sent before
-  questions named an upgrade has no such field.
+- An `Idempotency-Key` lasts 24 hours from its first use. A repeat in that time gets the first reply as it
+  was sent, even by an earlier version, or else 409 `already_done`, as after its sender is dismissed from
+  any client or as an engineer. A later one is done again.
 - A client's administrators may name any releases and modules, whatever the client really has.
 - An engineer may be a client's administrator, and may appoint themselves. The list of administrators
   and each acknowledgment show who acted.

@@ -60,8 +60,11 @@ removed, so enough sign-ups could in time fill the memory.
 ## Routes
 
 Bodies are JSON, and a `?` marks a field that may be left out. A long list is `{items, next}`, and
-takes `?limit=` (up to 100) and `?from=` the last page's `next`. An error is `{error, message}`. A
-write that repeats an `Idempotency-Key` header is only done once.
+takes `?limit=` (up to 100) and `?from=` the last page's `next`. An error is `{error, message}`.
+
+**An `Idempotency-Key` header lasts 24 hours.** A write that repeats one in that time isn't done again. It
+gets its first reply, or may get 409 `already_done` in its place, as after its sender is dismissed from
+any client. A later repeat is done again, so it could undo whatever was saved in between.
 
 A read that takes a query refuses any name that it doesn't take, even with an empty value. That's a 400
 `unknown_name`, whose `field` is the name. Writes, and reads that take no query, ignore one.
@@ -294,7 +297,7 @@ that's in use stays; each of a change's records is for a different, known releas
 reverses something; and the quota of questions.
 
 **Only tested:** that a valid write is accepted, and saves what was sent; sign-in, the limit on
-sign-ups, and that only the owner appoints engineers; replacing the owner, and which starts are refused (15); what engineers are shown of
+sign-ups, and that only the owner appoints engineers; replacing the owner, and which starts are refused (15); repeated writes; what engineers are shown of
 questions, and their filters; and races, crashes and disk faults.
 - test/old_questions.py opens a store that was saved before questions named an upgrade (12).
 - src/queries.tests sends every read each name that any of them takes, and some misspellings (14).

@@ -1,0 +1,45 @@
+// What a write gets when it repeats an Idempotency-Key.
+import server/scenarios { wait }
+import ./scenes { TwoClients, add_administrator, id_of, set_up_two_clients, with_server }
+
+const move = `{"target":"2.1"}`
+
+test "a key lasts 24 hours, and a repeat doesn't extend it" with scenarios {
+  set_time_limit(120s)
+  with_server(() => {
+    TwoClients { acme, .. } = set_up_two_clients()
+    keyed = acme.admin.with_header("idempotency-key", "move")
+    first = keyed.patch(acme.path, move)
+    expect first.status() == 200
+    acme.set_target("2.2")
+
+    for pause in [23h, 59m] {
+      wait(pause, jumps: 10)
+      expect keyed.patch(acme.path, move).body == first.body
+      expect acme.admin.get(acme.path).text_at("target") == "2.2"
+    }
+
+    wait(each(2m, 61m), jumps: 10)
+    expect keyed.patch(acme.path, move).status() == 200
+    expect acme.admin.get(acme.path).text_at("target") == "2.1"
+  })
+}
+
+test "a repeat gets 409 once its sender is dismissed from any client" with scenarios {
+  with_server(() => {
+    TwoClients { owner, acme, bolt, .. } = set_up_two_clients()
+    add_administrator(owner, acme.admin, bolt)
+    keyed = acme.admin.with_header("idempotency-key", "move")
+    first = keyed.patch(acme.path, move)
+    acme.set_target("2.2")
+
+    // Ann isn't an engineer, so this is no dismissal.
+    expect owner.delete("/engineers/{id_of(acme.admin)}").status() == 204
+    expect keyed.patch(acme.path, move).body == first.body
+
+    expect owner.delete("{bolt}/administrators/{id_of(acme.admin)}").status() == 204
+    repeat = keyed.patch(acme.path, move)
+    expect repeat.status() == 409 and repeat.text_at("error") == "already_done"
+    expect acme.admin.get(acme.path).text_at("target") == "2.2"
+  })
+}
