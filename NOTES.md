@@ -1,10 +1,5 @@
 # Notes
 
-## Open questions
-1. **May other clients see the upgrade that a question names?** The ticket has it shown wherever the
-   question is, but it's the asker's releases, which rule 6 keeps from other clients, and it could tell
-   them who asked. Here rule 6 wins: they get a null `upgrade`, which `?upgrade_to=` never matches.
-
 ## Rules that must always hold
 1. A fix that we already have is never presented as new, however it reached our branch.
 2. We're told of everything that we'd gain or lose in the modules that we use.

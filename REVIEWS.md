@@ -84,3 +84,7 @@ These follow on from the five above, and none breaks a rule as it's written.
 10. **A new `OWNER_PASSWORD` does nothing.** After a restart with one, the old password still works, and
     the new one gets 401. NOTES.md says to use a new `OWNER_NAME`, but README.md doesn't. The log's
     warning is the one that every restart gives, as it is when the new name turns out to be taken.
+
+## What the owner decided
+Points 2, 4 and 5 stay as they are, and so does 1: other clients may not see a question's upgrade. Points
+7, 9 and 10 were fixed. For 3, 6 and 8 the behavior stays, and README.md now warns of it.
