@@ -163,8 +163,8 @@ be appointed again. For someone who isn't an engineer it changes nothing.
 **Other accounts that they appointed stay,** and one of those could be their own under another name. So
 read each client's `/administrators`, and `/engineers` too if they were an owner.
 
-Those whom an earlier version of the service dismissed still have their places. To end them all, make
-that person an engineer, and dismiss them again at once.
+Those whom an earlier version of the service dismissed still have their places. End each of those with
+`DELETE /clients/:client/administrators/:id`.
 
 ## Picking a target
 
@@ -297,8 +297,9 @@ that's in use stays; each of a change's records is for a different, known releas
 reverses something; and the quota of questions.
 
 **Only tested:** that a valid write is accepted, and saves what was sent; sign-in, the limit on
-sign-ups, and that only the owner appoints engineers; replacing the owner, and which starts are refused (15); repeated writes; what engineers are shown of
-questions, and their filters; and races, crashes and disk faults.
+sign-ups, and that only the owner appoints engineers; replacing the owner, and which starts are refused
+(15); repeated writes; what engineers are shown of questions, and their filters; and races, crashes and
+disk faults.
 - test/old_questions.py opens a store that was saved before questions named an upgrade (12).
 - src/queries.tests sends every read each name that any of them takes, and some misspellings (14).
 - test/readme.py runs this page's examples, and checks the order of actions on generated upgrades.
@@ -325,7 +326,7 @@ the whole notes took about 15 s.
 slow/overlapping.py sends three changes of target at once, with 14,000 such entries. They were all saved
 in about 6 s.
 
-test/dismissal.py dismisses an engineer who administers 21,000 clients, in 0.1 s. With 700,000 it took 3 s.
+test/dismissal.py dismisses an engineer with 21,000 clients, in 0.1 s. With 700,000 that took 3 s.
 
 Every page of `/targets` is whole, and takes about the same time whatever its filters and `limit`,
 since each one counts for every release. Most of that goes on checking the versions of
