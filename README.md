@@ -55,16 +55,18 @@ releases and modules, so any client could come to read either one.
 
 **Sign-up is open, and the number of accounts has no limit.** One address may sign up 600 times an
 hour: it can use all 600 at once, and gets one back every 6 s. Past that it gets 429. Accounts are never
-removed, so enough sign-ups could in time fill the memory.
+removed, so enough sign-ups could in time fill the memory. An account sees nothing until it's appointed
+by its id. It can't be given a new password, so a lost one is dismissed and replaced.
 
 ## Routes
 
 Bodies are JSON, and a `?` marks a field that may be left out. A long list is `{items, next}`, and
 takes `?limit=` (up to 100) and `?from=` the last page's `next`. An error is `{error, message}`.
 
-**An `Idempotency-Key` header lasts 24 hours.** A write that repeats one in that time isn't done again. It
-gets its first reply, or may get 409 `already_done` in its place, as after its sender is dismissed from
-any client. A later repeat is done again, so it could undo whatever was saved in between.
+**An `Idempotency-Key` header lasts 24 hours from its first use.** A write that repeats one in that time
+isn't done again. It gets its first reply as that was sent, even by an earlier version. Or it may get 409
+`already_done`, as after its sender is dismissed from any client or as an engineer. A
+later repeat is done again, so it could undo whatever was saved in between.
 
 A read that takes a query refuses any name that it doesn't take, even with an empty value. That's a 400
 `unknown_name`, whose `field` is the name. Writes, and reads that take no query, ignore one.
@@ -196,7 +198,8 @@ Each question has its client's saved releases, as they were at the moment of ask
 
 The asker doesn't send that, and nothing edits it, even if one of those releases is removed. It's null
 for a question that was asked before the service kept it. **It's also null in other clients' lists,**
-since a client's releases are private. Engineers see every client's in `GET /questions`.
+since a client's releases are private. Engineers see a client's lists as it does, and see every client's
+upgrades in `GET /questions`.
 
 All three lists take `?upgrade_to=RELEASE`, which keeps the questions whose `upgrade` has exactly that
 target. A null never matches, so a client only finds its own questions this way. A name that no question
@@ -290,18 +293,18 @@ The last three are also checked on every write.
   wait isn't proved: that grows with the client's acknowledgments (see "At the limits").
 
 **Proved of the last step of an engineer's dismissal:** it removes all their places, and nobody else's
-(13). If they have over 10,000, earlier steps remove some, and those are only tested.
+(12). If they have over 10,000, earlier steps remove some, and those are only tested.
 
-**Only checked on every write:** one that dismisses an engineer leaves them no client (13); a release
+**Only checked on every write:** one that dismisses an engineer leaves them no client (12); a release
 that's in use stays; each of a change's records is for a different, known release; every reversal
 reverses something; and the quota of questions.
 
 **Only tested:** that a valid write is accepted, and saves what was sent; sign-in, the limit on
 sign-ups, and that only the owner appoints engineers; replacing the owner, and which starts are refused
-(15); repeated writes; what engineers are shown of questions, and their filters; and races, crashes and
+(14); repeated writes; what engineers are shown of questions, and their filters; and races, crashes and
 disk faults.
-- test/old_questions.py opens a store that was saved before questions named an upgrade (12).
-- src/queries.tests sends every read each name that any of them takes, and some misspellings (14).
+- test/old_questions.py opens a store that was saved before questions named an upgrade.
+- src/queries.tests sends every read each name that any of them takes, and some misspellings (13).
 - test/readme.py runs this page's examples, and checks the order of actions on generated upgrades.
 - src/model.tests compares the whole server with a plain model of two clients and two changes, with
   modules, edits, acknowledgments, questions, previews, targets and paging.
