@@ -1,8 +1,8 @@
 import tasks
 import server/scenarios
 import ./scenes {
-  Account, add_client, copied, id_of, post_change, record, reversed, set_up_catalog, shipped,
-  with_server,
+  Account, add_administrator, add_client, copied, id_of, post_change, record, reversed,
+  set_up_catalog, shipped, with_server,
 }
 
 test "an acknowledgment is for one client, and can be withdrawn" with scenarios {
@@ -11,16 +11,16 @@ test "an acknowledgment is for one client, and can be withdrawn" with scenarios 
     (id, plain) = (post_change(eve, "Tax", action: "Recalculate"), post_change(eve, "Plain"))
     for change in [id, plain] { record(eve, change, "1.1", shipped) }
     (acme, bolt) = (add_client(eve, "acme", "1.0", "1.1"), add_client(eve, "bolt", "1.0", "1.1"))
-    expect acme.admin.get("{acme.path}/notes?unacknowledged=true").int_at("items.size") == 1
+    expect acme.get("/notes?unacknowledged=true").int_at("items.size") == 1
 
-    receipt = acme.acknowledge(id, acme.version(id))
+    receipt = acme.send_acknowledgment(id)
     expect receipt.text_at("by") == id_of(acme.admin)
     expect acme.is_acknowledged(id) and not bolt.is_acknowledged(id)
-    expect acme.admin.get("{acme.path}/notes?unacknowledged=true").int_at("items.size") == 0
-    expect acme.acknowledge(plain, acme.version(plain)).text_at("error") == "no_action"
+    expect acme.get("/notes?unacknowledged=true").int_at("items.size") == 0
+    expect acme.send_acknowledgment(plain).text_at("error") == "no_action"
 
     scenarios.wait(1m)
-    expect acme.acknowledge(id, acme.version(id)).body == receipt.body
+    expect acme.send_acknowledgment(id).body == receipt.body
 
     path = "{acme.path}/notes/{id}/acknowledgment"
     expect eve.delete(path).status() == 403 and bolt.admin.delete(path).status() == 404
@@ -35,11 +35,11 @@ test "an engineer who is made an administrator acknowledges in their own name" w
     id = post_change(eve, "Tax", action: "Recalculate")
     record(eve, id, "1.1", shipped)
     acme = add_client(eve, "acme", "1.0", "1.1")
-    expect eve.put("{acme.path}/administrators/{id_of(eve)}", "").status() == 204
-    expect acme.admin.get("{acme.path}/administrators").contains(id_of(eve))
+    add_administrator(eve, eve, acme.path)
+    expect acme.get("/administrators").contains(id_of(eve))
 
     as_eve = Account { ..acme, admin: eve }
-    expect as_eve.acknowledge(id, acme.version(id)).status() == 200
+    as_eve.acknowledge(id)
     expect acme.entry(id).text_at("acknowledged.by") == id_of(eve)
   })
 }
@@ -51,7 +51,7 @@ test "an engineer's correction calls for a new acknowledgment" with scenarios {
     record(eve, id, "1.1", shipped)
     acme = add_client(eve, "acme", "1.0", "1.1")
     seen = acme.version(id)
-    expect acme.acknowledge(id, seen).status() == 200
+    expect acme.send_acknowledgment(id, seen).status() == 200
 
     // A record on another branch doesn't change this client's entry.
     record(eve, id, "2.0", shipped)
@@ -59,8 +59,9 @@ test "an engineer's correction calls for a new acknowledgment" with scenarios {
 
     expect eve.patch("/changes/{id}", `{"action":"Back up, then recalculate"}`).status() == 200
     expect not acme.is_acknowledged(id)
-    expect acme.acknowledge(id, seen).text_at("error") == "changed"
-    expect acme.acknowledge(id, acme.version(id)).status() == 200 and acme.is_acknowledged(id)
+    expect acme.send_acknowledgment(id, seen).text_at("error") == "changed"
+    acme.acknowledge(id)
+    expect acme.is_acknowledged(id)
   })
 }
 
@@ -77,12 +78,12 @@ test "changing the target keeps only the acknowledgments of identical entries" w
 
     (acme, bolt) = (add_client(eve, "acme", "1.0", "2.1"), add_client(eve, "bolt", "1.0", "2.1"))
     for client in [acme, bolt] {
-      for id in [same, undone, gone] { _ = client.acknowledge(id, client.version(id)) }
+      for id in [same, undone, gone] { client.acknowledge(id) }
     }
 
     acme.set_target("2.2")
     expect acme.is_acknowledged(same) and not acme.is_acknowledged(undone)
-    expect acme.acknowledge(gone, bolt.version(gone)).status() == 404
+    expect acme.send_acknowledgment(gone, bolt.version(gone)).status() == 404
 
     acme.set_target("2.1")
     expect [same, undone, gone].map(id => acme.is_acknowledged(id)) == [true, false, false]
@@ -100,7 +101,7 @@ test "saving the same upgrade again drops no acknowledgment" with scenarios {
     id = post_change(eve, "Tax", action: "Recalculate")
     record(eve, id, "1.1", shipped)
     acme = add_client(eve, "acme", "1.0", "1.1")
-    expect acme.acknowledge(id, acme.version(id)).status() == 200
+    acme.acknowledge(id)
 
     // An engineer's slip takes the entry out of the notes for a while.
     expect eve.delete("/changes/{id}/history/1.1").status() == 200
@@ -120,7 +121,7 @@ test "an acknowledgment that races with a new target doesn't outlive its entry" 
     seen = acme.version(id)
 
     (reply, _) = simulate(only: [], () => {
-      tasks.all(() => acme.acknowledge(id, seen), () => acme.set_target("2.2"))
+      tasks.all(() => acme.send_acknowledgment(id, seen), () => acme.set_target("2.2"))
     })
 
     expect reply.status() == 200 or reply.text_at("error") == "changed"
@@ -140,9 +141,7 @@ test "two changes of target that race each drop what they should" with scenarios
     })
 
     acme = add_client(eve, "acme", "1.0", "2.2")
-    for id in ids {
-      expect acme.acknowledge(id, acme.version(id)).status() == 200
-    }
+    for id in ids { acme.acknowledge(id) }
 
     // Each may be compared against an upgrade that the other has since replaced.
     _ = simulate(only: [], () => {
@@ -163,7 +162,7 @@ test "racing changes of upgrade are both saved, with more entries than a write c
     for number in 0..max_compared_in_write + 2 {
       id = post_change(eve, "{number}", action: "Enable the cache")
       record(eve, id, if number == 0 { "2.2" } else { "2.0" }, shipped)
-      expect acme.acknowledge(id, acme.version(id)).status() == 200
+      acme.acknowledge(id)
     }
 
     // A write that gives way mustn't use up its request's key.
@@ -176,11 +175,11 @@ test "racing changes of upgrade are both saved, with more entries than a write c
 
     expect first.status() == 200 and ann.patch(acme.path, new_target).body == first.body
     expect second.status() == 200 and bob.patch(acme.path, new_modules).body == second.body
-    saved = acme.admin.get(acme.path)
+    saved = acme.get()
     expect saved.text_at("target") == "2.1" and saved.int_at("modules.size") == 2
 
     acme.set_target("2.2")
-    left = acme.admin.get("{acme.path}/notes?unacknowledged=true")
+    left = acme.get("/notes?unacknowledged=true")
     expect left.int_at("items.size") == 1 and left.text_at("items.0.title") == "0"
   })
 }
@@ -191,10 +190,10 @@ test "whatever fails, a new target and its acknowledgments are saved together" w
     id = post_change(eve, "Cache", action: "Enable the cache")
     record(eve, id, "2.1", shipped)
     acme = add_client(eve, "acme", "1.0", "2.1")
-    expect acme.acknowledge(id, acme.version(id)).status() == 200
+    acme.acknowledge(id)
 
     reply = simulate(() => acme.admin.patch(acme.path, `{"target":"2.0"}`))
-    has_moved = acme.admin.get(acme.path).text_at("target") == "2.0"
+    has_moved = acme.get().text_at("target") == "2.0"
     if reply.end is :status(200) { expect has_moved }
     acme.set_target("2.1")
     expect acme.is_acknowledged(id) == not has_moved

@@ -12,10 +12,10 @@ test "an engineer's answer reaches everyone who sees the question" with scenario
 
     expect acme.admin.put("/questions/{id}/answer", `{"text":"Because"}`).status() == 403
     expect eve.put("/questions/{id}/answer", `{"text":"Because"}`).status() == 200
-    expect bolt.admin.get("{bolt.path}/questions").text_at("items.0.answer") == "Because"
+    expect bolt.get("/questions").text_at("items.0.answer") == "Because"
     expect eve.get("/questions?unanswered=true").int_at("items.size") == 0
 
     expect eve.delete("/questions/{id}").status() == 204
-    expect bolt.admin.get("{bolt.path}/questions").int_at("items.size") == 0
+    expect bolt.get("/questions").int_at("items.size") == 0
   })
 }

@@ -3,8 +3,8 @@ import json { Json }
 import tasks
 import server/scenarios { Reply, TestClient, kill, start }
 import ./scenes {
-  Account, add_client, copied, id_of, post_change, record, set_up_catalog, shipped, sign_up,
-  with_server,
+  Account, add_administrator, add_client, copied, post_change, record, set_up_catalog, shipped,
+  sign_up, with_server,
 }
 
 // `a` and `b` are changes' ids.
@@ -20,7 +20,7 @@ fn set_up() -> Cast {
   Cast { eve, acme: add_client(eve, "acme", "1.1", "2.0"), a, b }
 }
 
-fn Cast.get(self, path: Str) -> Reply { @acme.admin.get("{@acme.path}{path}") }
+fn Cast.get(self, path: Str) -> Reply { @acme.get(path) }
 
 data Upgrade is Json { installed: Text, target: Text }
 data Question is Json { text: Text, upgrade: Upgrade?? }
@@ -52,7 +52,7 @@ test "a question names its upgrade wherever its client or an engineer sees it" w
     expect headlines(cast.eve.get("/questions")) == ["Q1 1.1 to 2.0"]
 
     colleague = sign_up("colleague")
-    expect cast.eve.put("{cast.acme.path}/administrators/{id_of(colleague)}", "").status() == 204
+    add_administrator(cast.eve, colleague, cast.acme.path)
     expect headlines(colleague.get("{cast.acme.path}/questions")) == ["Q1 1.1 to 2.0"]
   })
 }
@@ -107,7 +107,7 @@ test "upgrade_to keeps the questions about exactly that target" with scenarios {
 // Acme goes on to install 1.0, and asks Q3 about B.
 fn set_up_three_questions() -> Cast {
   cast = set_up_two_questions()
-  expect cast.acme.admin.patch(cast.acme.path, `{"installed":"1.0"}`).status() == 200
+  cast.acme.change_upgrade(`{"installed":"1.0"}`)
   expect headline(cast.acme.ask(cast.b, "Q3")) == "Q3 1.0 to 2.1"
   cast
 }

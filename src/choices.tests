@@ -48,13 +48,13 @@ fn set_up() -> Cast {
   cast.post("F", [("1.2", shipped)], module: "hr")
   for title in ["B", "C", "D"] {
     id = cast.ids[title]
-    expect cast.acme.acknowledge(id, cast.acme.version(id)).status() == 200
+    cast.acme.acknowledge(id)
   }
 
   cast
 }
 
-fn Cast.get(self, path: Str) -> Reply { @acme.admin.get("{@acme.path}{path}") }
+fn Cast.get(self, path: Str) -> Reply { @acme.get(path) }
 
 data Receipt is Json { by: Text }
 data Entry is Json { title: Text, status: Text, acknowledged: Receipt? }

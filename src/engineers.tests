@@ -1,14 +1,15 @@
 import tasks
 import server/scenarios { TestClient }
 import ./scenes {
-  Account, TwoClients, add_administrator, id_of, log_in, set_up_two_clients, sign_up, with_server,
+  Account, TwoClients, add_administrator, dismiss_engineer, id_of, log_in, make_engineer,
+  restart_with_owner, set_up_two_clients, sign_up, with_server,
 }
 
 test "the owner appoints and dismisses engineers, and nobody else does" with scenarios {
   with_server(() => {
     (owner, eve, ann) = (log_in("owner"), sign_up("eve"), sign_up("ann"))
     expect eve.put("/engineers/{id_of(eve)}", "").status() == 403
-    expect owner.put("/engineers/{id_of(eve)}", "").status() == 204
+    make_engineer(owner, eve)
     expect eve.get("/engineers").text_at("engineers.1.name") == "eve"
     expect eve.post("/modules", `{"name":"stock","title":"Stock"}`).status() == 201
 
@@ -16,7 +17,7 @@ test "the owner appoints and dismisses engineers, and nobody else does" with sce
     expect owner.put("/engineers/nobody", "").status() == 404
     expect owner.delete("/engineers/{id_of(owner)}").status() == 403
 
-    expect owner.delete("/engineers/{id_of(eve)}").status() == 204
+    dismiss_engineer(owner, eve)
     expect eve.post("/modules", `{"name":"ledger","title":"Ledger"}`).status() == 403
   })
 }
@@ -24,8 +25,8 @@ test "the owner appoints and dismisses engineers, and nobody else does" with sce
 test "an owner whose account was lost is dismissed by the one who replaces them" with scenarios {
   with_server(() => {
     thief = log_in("owner")
-    scenarios.start(["OWNER_NAME=heir", "OWNER_PASSWORD=heir password"])
-    expect log_in("heir").delete("/engineers/{id_of(thief)}").status() == 204
+    restart_with_owner("heir")
+    dismiss_engineer(log_in("heir"), thief)
     expect thief.get("/questions").status() == 403
   })
 }
@@ -37,23 +38,13 @@ test "an owner can dismiss every earlier owner, and no later one" with scenarios
   (caller, subject) = (each(0..3), each(0..3))
   with_server(() => {
     // Going back to the first name doesn't make its owner the latest.
-    for name in ["heir", "second_heir", "owner"] {
-      scenarios.start(["OWNER_NAME={name}", "OWNER_PASSWORD={name} password"])
-    }
+    for name in ["heir", "second_heir", "owner"] { restart_with_owner(name) }
 
     (dismisser, dismissed) = (log_in(owners[caller]), log_in(owners[subject]))
     status = dismisser.delete("/engineers/{id_of(dismissed)}").status()
     expect (status, dismissed.get("/questions").status())
       == if subject < caller { (204, 403) } else { (403, 200) }
   })
-}
-
-fn make_engineer(owner: TestClient, person: TestClient) {
-  expect owner.put("/engineers/{id_of(person)}", "").status() == 204
-}
-
-fn dismiss_engineer(owner: TestClient, person: TestClient) {
-  expect owner.delete("/engineers/{id_of(person)}").status() == 204
 }
 
 data Listed is Json { administrators: List<Person> }
@@ -74,7 +65,7 @@ test "a dismissed engineer loses every client, and what they did there stays" wi
     add_administrator(eve, eve, acme.path)
     add_administrator(eve, sam, acme.path)
     as_eve = Account { ..acme, admin: eve }
-    expect as_eve.acknowledge(a, as_eve.version(a)).status() == 200
+    as_eve.acknowledge(a)
     expect as_eve.ask(a, "Why?").status() == 201
 
     dismiss_engineer(owner, eve)
@@ -91,7 +82,7 @@ test "a dismissed engineer loses every client, and what they did there stays" wi
     expect administrators_of(owner, acme.path) == ["ann", "sam"]
     expect administrators_of(owner, bolt) == []
     expect acme.entry(a).text_at("acknowledged.by") == id_of(eve)
-    expect acme.admin.get("{acme.path}/questions").text_at("items.0.text") == "Why?"
+    expect acme.get("/questions").text_at("items.0.text") == "Why?"
     expect owner.get("/questions").text_at("items.0.by") == id_of(eve)
   })
 }
@@ -121,7 +112,7 @@ test "they can be appointed again, and only an engineer's dismissal ends a place
 test "an earlier owner loses their clients too" with scenarios {
   with_server(() => {
     TwoClients { owner, acme, .. } = set_up_two_clients()
-    scenarios.start(["OWNER_NAME=heir", "OWNER_PASSWORD=heir password"])
+    restart_with_owner("heir")
     add_administrator(owner, owner, acme.path)
     dismiss_engineer(log_in("heir"), owner)
     expect owner.get(acme.path).status() == 404

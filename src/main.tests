@@ -4,8 +4,8 @@ import server/access_test { Customer }
 import server/request_search
 import server/scenarios
 import ./scenes {
-  add_administrator, add_client, add_release, copied, id_of, log_in, post_change, record, reversed,
-  set_up_catalog, shipped, sign_up,
+  add_administrator, add_client, add_release, copied, dismiss_engineer, id_of, log_in,
+  make_engineer, post_change, record, reversed, set_up_catalog, shipped, sign_up,
 }
 
 const staff_only: List<Text> = [
@@ -22,7 +22,7 @@ const staff_only: List<Text> = [
 fn with_catalog(scene: fn()) {
   scenes.with_server(() => {
     (owner, eve) = (set_up_catalog(), sign_up("eve"))
-    expect owner.put("/engineers/{id_of(eve)}", "").status() == 204
+    make_engineer(owner, eve)
     change = post_change(eve, "Rounding", action: "Recalculate")
     record(eve, change, "2.0", shipped)
     record(eve, change, "1.2", copied)
@@ -41,17 +41,17 @@ fn set_up_customer(name: Str) -> Customer {
   client = add_client(eve, name, "1.0", "2.1")
   spare = sign_up("{name}_spare")
   seat = "{client.path}/administrators/{id_of(spare)}"
-  expect eve.put(seat, "").status() == 204
-  expect client.admin.patch(client.path, `{"target":"2.0"}`).status() == 200
-  expect client.acknowledge(change, client.version(change)).status() == 200
+  add_administrator(eve, spare, client.path)
+  client.set_target("2.0")
+  client.acknowledge(change)
   expect client.ask(change, "Why?").status() == 201
-  expect client.admin.get("{client.path}/targets?has={change}&branch=2.x").status() == 200
+  expect client.get("/targets?has={change}&branch=2.x").status() == 200
   expect add_release(eve, "2.3", "2.x", follows: "2.2") == 201
   expect eve.delete("/releases/2.3").status() == 204
 
   (owner, insider) = (log_in("owner"), sign_up("{name}_insider"))
   role = "/engineers/{id_of(insider)}"
-  expect owner.put(role, "").status() == 204
+  make_engineer(owner, insider)
   add_administrator(insider, insider, client.path)
 
   Customer {
@@ -81,7 +81,7 @@ const own_modules: [Str] = ["payroll", "stock"]
 fn with_separate_changes(scene: fn()) {
   scenes.with_server(() => {
     (owner, eve) = (set_up_catalog(), sign_up("eve"))
-    expect owner.put("/engineers/{id_of(eve)}", "").status() == 204
+    make_engineer(owner, eve)
     for name in own_modules {
       record(eve, post_change(eve, "Rounding", [name], action: "Recalculate"), "2.0", shipped)
     }
@@ -94,12 +94,13 @@ fn set_up_separate_customer(name: Str) -> Customer {
   (owner, eve) = (log_in("owner"), log_in("eve"))
   number = access_test.names.find(name) else panic("it's one of the test's names")
   client = add_client(eve, name, "1.0", "2.1", modules: [own_modules[number]])
-  change = client.admin.get("{client.path}/notes").text_at("items.0.change")
-  expect client.acknowledge(change, client.version(change)).status() == 200
+  change = client.get("/notes").text_at("items.0.change")
+  client.acknowledge(change)
   expect client.ask(change, "Why, asks {name}?").status() == 201
 
-  spare = "/engineers/{id_of(sign_up("{name}_spare"))}"
-  expect owner.put(spare, "").status() == 204 and owner.delete(spare).status() == 204
+  spare = sign_up("{name}_spare")
+  make_engineer(owner, spare)
+  dismiss_engineer(owner, spare)
   Customer {
     people: [client.admin],
     staff: [owner, eve],

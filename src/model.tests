@@ -197,23 +197,23 @@ fn Model.as_client(edit self, who: Int, step: ClientStep) {
     :install(release) => {
       @clients[who].installed = release
       patch = json.object().put("installed", "r{release}").finish()
-      expect account.admin.patch(account.path, patch).status() == 200
+      account.change_upgrade(patch)
     }
     :aim_at(release) => {
-      preview = account.admin.get("{account.path}/notes?target=r{release}").body
+      preview = account.get("/notes?target=r{release}").body
       @clients[who].target = release
       account.set_target("r{release}")
-      expect account.admin.get("{account.path}/notes").body == preview
+      expect account.get("/notes").body == preview
     }
     :use_modules(modules) => {
       @clients[who].modules = modules
       patch = json.object().put("modules", modules.names()).finish()
-      expect account.admin.patch(account.path, patch).status() == 200
+      account.change_upgrade(patch)
     }
     :acknowledge(what) => match before[what] {
-      none => expect account.acknowledge(@changes[what].id, "").status() == 404
+      none => expect account.send_acknowledgment(@changes[what].id, "").status() == 404
       some(entry) => {
-        status = account.acknowledge(entry.change, account.version(entry.change)).status()
+        status = account.send_acknowledgment(entry.change).status()
         expect status == if entry.actions.is_empty() { 409 } else { 200 }
         if status == 200 { @clients[who].acknowledged[what] = entry }
       }
@@ -281,7 +281,7 @@ Page<T: Json + Owned> is Json
 fn read_all<T: Json + Owned + Copy>(account: Account, path: Str, limit: Int) -> List<T> {
   var items = List<T>(), from = ""
   loop {
-    reply = account.admin.get("{account.path}{path}limit={limit}&from={from}")
+    reply = account.get("{path}limit={limit}&from={from}")
     page = json.decode<Page<T>>(reply.body)
     items.extend(page.items)
     from = page.next else return items
@@ -415,7 +415,7 @@ fn Model.compare_narrower_reads(self, who: Int) {
     path = "/notes/{change.id}/questions?"
     entry = @entry(who, what) else {
       expect account.entry(change.id).status() == 404
-      expect account.admin.get("{account.path}{path}").status() == 404
+      expect account.get(path).status() == 404
       continue
     }
 

@@ -5,7 +5,7 @@ import ./scenes {
 
 // Returns each entry's title and status.
 fn headlines(client: Account, query: Str = "") -> List<Text> {
-  notes = json.decode<Notes>(client.admin.get("{client.path}/notes{query}").body)
+  notes = json.decode<Notes>(client.get("/notes{query}").body)
   notes.items.map(item => "{item.entry.value.title}: {item.entry.value.status.name}")
 }
 
@@ -36,8 +36,8 @@ test "notes cover the client's modules, and changes that concern everyone" with 
 
     acme = add_client(eve, "acme", "1.0", "1.1")
     expect headlines(acme) == ["Both: new", "Core: new"]
-    expect acme.admin.get("{acme.path}/notes/{hidden}").status() == 404
-    expect acme.admin.get("{acme.path}/notes/{both}").text_at("release") == "1.1"
+    expect acme.get("/notes/{hidden}").status() == 404
+    expect acme.get("/notes/{both}").text_at("release") == "1.1"
   })
 }
 
@@ -52,11 +52,11 @@ test "a reversed change only shows the action that it left" with scenarios {
 
     record(eve, id, "2.1", reversed("Drop its table"))
     expect headlines(acme) == ["Cache: action_only"]
-    expect acme.admin.get("{acme.path}/notes/{id}").json_at("actions")
+    expect acme.get("/notes/{id}").json_at("actions")
       == `[{"release":"2.1","text":"Drop its table"}]`
 
     record(eve, id, "2.2", shipped)
-    expect acme.admin.get("{acme.path}/notes/{id}").json_at("actions")
+    expect acme.get("/notes/{id}").json_at("actions")
       == `[{"release":"2.1","text":"Drop its table"},{"release":"2.2","text":"Enable the cache"}]`
   })
 }
@@ -69,7 +69,7 @@ test "notes come in pages, and can be narrowed to one status" with scenarios {
     }
 
     acme = add_client(eve, "acme", "1.1", "2.0")
-    next = acme.admin.get("{acme.path}/notes?limit=2").text_at("next")
+    next = acme.get("/notes?limit=2").text_at("next")
     expect headlines(acme, "?limit=2") == ["A: new", "C: lost"]
     expect headlines(acme, "?from={next}") == ["D: new"]
     expect headlines(acme, "?status=lost") == ["C: lost"]

@@ -1,7 +1,10 @@
 // What a start does with OWNER_NAME and OWNER_PASSWORD.
 import server/scenarios { anonymous, checkpoint, start }
 import ./main
-import ./scenes { TwoClients, id_of, log_in, set_up_two_clients, sign_up, with_server }
+import ./scenes {
+  TwoClients, dismiss_engineer, log_in, make_engineer, restart_with_owner, set_up_two_clients,
+  sign_up, with_server,
+}
 
 fn login_status(name: Str, password: Str) -> Int {
   anonymous().post("/login", "name={name}&password={password}", :form).status()
@@ -31,7 +34,7 @@ test "the service doesn't start with someone else's name, or a bad password" wit
     expect_refused_start("OWNER_NAME=ann", reason: "isn't an owner")
     expect_refused_start("OWNER_NAME=heir OWNER_PASSWORD=x", reason: "8 to 4096 characters")
 
-    start(["OWNER_NAME=heir", "OWNER_PASSWORD=heir password"])
+    restart_with_owner("heir")
     expect log_in("heir").get(acme.path).status() == 200
     expect acme.admin.get("/engineers").status() == 403
   })
@@ -39,13 +42,13 @@ test "the service doesn't start with someone else's name, or a bad password" wit
 
 test "a dismissed owner's name no longer starts the service" with scenarios {
   with_server(() => {
-    first = id_of(log_in("owner"))
-    start(["OWNER_NAME=heir", "OWNER_PASSWORD=heir password"])
-    expect log_in("heir").delete("/engineers/{first}").status() == 204
+    first = log_in("owner")
+    restart_with_owner("heir")
+    dismiss_engineer(log_in("heir"), first)
     expect_refused_start("OWNER_NAME=owner", reason: "isn't an owner")
 
     start(["OWNER_NAME=heir"])
-    expect log_in("heir").put("/engineers/{first}", "").status() == 204
+    make_engineer(log_in("heir"), first)
   })
 }
 
@@ -60,7 +63,7 @@ test "without OWNER_NAME, it starts with its data as it was" with scenarios {
 
     since = checkpoint()
     start([])
-    expect owner.get(acme.path).status() == 200 and acme.admin.get(acme.path).status() == 200
+    expect owner.get(acme.path).status() == 200 and acme.get().status() == 200
     expect not since.was_logged("OWNER_")
   })
 }
@@ -89,15 +92,11 @@ const names: [(Str, Standing)] = [
 ]
 
 fn add_every_kind_of_account() {
-  for name in ["dismissed", "demoted", "chief@example.com", "heir"] {
-    start(["OWNER_NAME={name}", "OWNER_PASSWORD={name} password"])
-  }
+  for name in ["dismissed", "demoted", "chief@example.com", "heir"] { restart_with_owner(name) }
 
   heir = log_in("heir")
-  expect heir.delete("/engineers/{id_of(log_in("dismissed"))}").status() == 204
-  for person in [log_in("demoted"), sign_up("eve")] {
-    expect heir.put("/engineers/{id_of(person)}", "").status() == 204
-  }
+  dismiss_engineer(heir, log_in("dismissed"))
+  for person in [log_in("demoted"), sign_up("eve")] { make_engineer(heir, person) }
 
   for name in ["ann", "ann@example.com"] { _ = sign_up(name) }
 }
@@ -119,7 +118,7 @@ test "it starts just when OWNER_NAME is an owner, or can be added as one" with s
     working = if is_added { "{password}" } else { "{account}+password" }
     login = anonymous().post("/login", "name={account}&password={working}", :form)
     owner = scenarios.as_user("named").with_login(login)
-    expect owner.put("/engineers/{id_of(log_in("ann"))}", "").status() == 204
+    make_engineer(owner, log_in("ann"))
     expect since.was_logged("OWNER_PASSWORD was ignored") == not is_added
     expect not since.was_logged("no working admin")
   })
@@ -129,8 +128,8 @@ test "whatever fails as a new owner is added, they're one once the service has s
     with scenarios {
   set_time_limit(120s)
   with_server(() => {
-    first = id_of(log_in("owner"))
-    simulate(() => start(["OWNER_NAME=heir", "OWNER_PASSWORD=heir password"]))
-    expect log_in("heir").delete("/engineers/{first}").status() == 204
+    first = log_in("owner")
+    simulate(() => restart_with_owner("heir"))
+    dismiss_engineer(log_in("heir"), first)
   })
 }

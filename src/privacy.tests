@@ -22,9 +22,10 @@ fn set_up() -> Cast {
 // Bolt then uses the service, so that its ids, receipts, cursors and refusals are compared too.
 fn Cast.carry_on(self, edit worlds: Worlds) {
   version = @bolt.version(@shared)
-  expect @bolt.acknowledge(@shared, version).status() == 200
-  expect @bolt.acknowledge(@hidden, version).status() == 404
-  expect Account { ..@acme, admin: @bolt.admin }.acknowledge(@shared, version).status() == 404
+  expect @bolt.send_acknowledgment(@shared, version).status() == 200
+  expect @bolt.send_acknowledgment(@hidden, version).status() == 404
+  expect Account { ..@acme, admin: @bolt.admin }.send_acknowledgment(@shared, version).status()
+    == 404
   expect @bolt.ask(@shared, "Is it safe?").status() == 201
   @bolt.set_target("2.0")
   worlds.also_get([
@@ -60,7 +61,7 @@ test "nobody else can tell that a client changed its upgrade" with scenarios {
 
 test "nobody else can tell that a client acknowledged an entry" with scenarios {
   set_time_limit(5m)
-  expect_kept_secret(cast => cast.acme.acknowledge(cast.shared, cast.acme.version(cast.shared)))
+  expect_kept_secret(cast => cast.acme.send_acknowledgment(cast.shared))
 }
 
 test "a question leaves no trace among those that do reach a client" with scenarios {
@@ -83,7 +84,7 @@ test "nobody else can tell which client asked a question" with scenarios {
 }
 
 fn Cast.ask_with_upgrade(self, upgrade: Str) -> Reply {
-  expect @acme.admin.patch(@acme.path, upgrade).status() == 200
+  @acme.change_upgrade(upgrade)
   @acme.ask(@shared, "Why?")
 }
 

@@ -5,7 +5,7 @@ import ./scenes {
 }
 
 fn questions_reaching(client: Account) -> List<Text> {
-  page = json.decode<Page<SharedQuestion>>(client.admin.get("{client.path}/questions").body)
+  page = json.decode<Page<SharedQuestion>>(client.get("/questions").body)
   page.items.map(question => question.text)
 }
 
@@ -28,12 +28,12 @@ test "a question reaches those who would gain or lose the change, on any branch"
     expect acme.ask(id, "Why?").status() == 201 and gains.ask(id, "How?").status() == 201
     for client in [acme, gains, loses] {
       expect questions_reaching(client) == ["How?", "Why?"]
-      expect client.admin.get("{client.path}/notes/{id}/questions").int_at("items.size") == 2
+      expect client.get("/notes/{id}/questions").int_at("items.size") == 2
     }
 
     for client in [has_it, lacks_module] {
       expect questions_reaching(client) == []
-      expect client.admin.get("{client.path}/notes/{id}/questions").status() == 404
+      expect client.get("/notes/{id}/questions").status() == 404
       expect client.ask(id, "What?").status() == 404
     }
   })
@@ -65,7 +65,7 @@ test "a shared question doesn't say who asked" with scenarios {
     (acme, bolt) = (add_client(eve, "acme", "1.0", "2.2"), add_client(eve, "bolt", "1.0", "2.2"))
     expect acme.ask(id, "Why?").json_at("is_ours") == "true"
 
-    seen = bolt.admin.get("{bolt.path}/questions")
+    seen = bolt.get("/questions")
     expect seen.json_at("items.0.is_ours") == "false"
     for secret in ["acme", acme.path.trim_prefix("/clients/"), id_of(acme.admin)] {
       expect not seen.contains(secret)

@@ -1,6 +1,8 @@
 // What a write gets when it repeats an Idempotency-Key.
 import server/scenarios { wait }
-import ./scenes { TwoClients, add_administrator, id_of, set_up_two_clients, with_server }
+import ./scenes {
+  TwoClients, add_administrator, dismiss_engineer, id_of, set_up_two_clients, with_server,
+}
 
 const move = `{"target":"2.1"}`
 
@@ -16,12 +18,12 @@ test "a key lasts 24 hours, and a repeat doesn't extend it" with scenarios {
     for pause in [23h, 59m] {
       wait(pause, jumps: 10)
       expect keyed.patch(acme.path, move).body == first.body
-      expect acme.admin.get(acme.path).text_at("target") == "2.2"
+      expect acme.get().text_at("target") == "2.2"
     }
 
     wait(each(2m, 61m), jumps: 10)
     expect keyed.patch(acme.path, move).status() == 200
-    expect acme.admin.get(acme.path).text_at("target") == "2.1"
+    expect acme.get().text_at("target") == "2.1"
   })
 }
 
@@ -34,12 +36,12 @@ test "a repeat gets 409 once its sender is dismissed from any client" with scena
     acme.set_target("2.2")
 
     // Ann isn't an engineer, so this is no dismissal.
-    expect owner.delete("/engineers/{id_of(acme.admin)}").status() == 204
+    dismiss_engineer(owner, acme.admin)
     expect keyed.patch(acme.path, move).body == first.body
 
     expect owner.delete("{bolt}/administrators/{id_of(acme.admin)}").status() == 204
     repeat = keyed.patch(acme.path, move)
     expect repeat.status() == 409 and repeat.text_at("error") == "already_done"
-    expect acme.admin.get(acme.path).text_at("target") == "2.2"
+    expect acme.get().text_at("target") == "2.2"
   })
 }

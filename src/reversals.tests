@@ -47,7 +47,7 @@ data Entry is Json { status: Text, release: Text?, actions: List<Action> }
 // Moves the client to this upgrade, and returns its entry's status, release and actions.
 fn describe(client: Account, change: Str, installed: Str, target: Str) -> Text {
   upgrade = json.object().put("installed", installed).put("target", target).finish()
-  expect client.admin.patch(client.path, upgrade).status() == 200
+  client.change_upgrade(upgrade)
   reply = client.entry(change)
   if reply.status() == 404 { return "omitted" }
   entry = json.decode<Entry>(reply.body)
@@ -61,7 +61,7 @@ test "a client who keeps a fix is told to redo the action that a reversal undid"
     (a, acme) = (post_reshipped(eve, "A"), add_client(eve, "acme", "1.1", "2.3"))
     for (installed, target) in [("1.1", "2.3"), ("2.0", "2.2")] {
       expect describe(acme, a, installed, target) == "action_only -, {off} at 2.1, {on} at 2.2"
-      expect acme.admin.get("{acme.path}/notes?status=new").int_at("items.size") == 0
+      expect acme.get("/notes?status=new").int_at("items.size") == 0
     }
   })
 }
@@ -103,9 +103,7 @@ test "a new target drops an acknowledgment if it moves the action to redo" with 
     eve = set_up()
     (a, d) = (post_reshipped(eve, "A"), post_twice_reshipped(eve, "D"))
     acme = add_client(eve, "acme", "1.1", "2.2")
-    for id in [a, d] {
-      expect acme.acknowledge(id, acme.version(id)).status() == 200
-    }
+    for id in [a, d] { acme.acknowledge(id) }
 
     acme.set_target("2.5")
     expect acme.is_acknowledged(a) and not acme.is_acknowledged(d)
@@ -117,13 +115,13 @@ test "correcting the action to redo calls for a new acknowledgment" with scenari
     eve = set_up()
     (a, acme) = (post_reshipped(eve, "A"), add_client(eve, "acme", "1.1", "2.3"))
     seen = acme.version(a)
-    expect acme.acknowledge(a, seen).status() == 200
+    expect acme.send_acknowledgment(a, seen).status() == 200
 
     expect eve.patch("/changes/{a}", `{"action":"Turn on exact rounding"}`).status() == 200
-    left = acme.admin.get("{acme.path}/notes?unacknowledged=true")
+    left = acme.get("/notes?unacknowledged=true")
     expect left.int_at("items.size") == 1 and left.int_at("items.0.actions.size") == 2
     expect left.text_at("items.0.actions.1.text") == "Turn on exact rounding"
-    expect acme.acknowledge(a, seen).status() == 409
+    expect acme.send_acknowledgment(a, seen).status() == 409
   })
 }
 
@@ -142,7 +140,7 @@ test "a saved acknowledgment only stops counting if its entry gains an action" w
       (d, "d0cac77014e9eec2099ecf594a4c792b86869d7a2cb2aeceba63e08e535d27cf"),
     ]
 
-    for (id, version) in saved { expect acme.acknowledge(id, version).status() == 200 }
+    for (id, version) in saved { expect acme.send_acknowledgment(id, version).status() == 200 }
 
     before = [c, d].map(id => acme.entry(id).body)
     expect eve.patch("/changes/{a}", json.object().put("action", on).finish()).status() == 200
@@ -150,7 +148,8 @@ test "a saved acknowledgment only stops counting if its entry gains an action" w
     start([])
 
     expect not acme.is_acknowledged(a)
-    expect acme.acknowledge(a, acme.version(a)).status() == 200 and acme.is_acknowledged(a)
+    acme.acknowledge(a)
+    expect acme.is_acknowledged(a)
     expect acme.is_acknowledged(c) and acme.is_acknowledged(d)
     expect [c, d].map(id => acme.entry(id).body) == before
     expect acme.entry(d).text_at("status") == "lost"

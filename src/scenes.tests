@@ -17,6 +17,23 @@ pub fn log_in(name: Str) -> TestClient { as_user(name).with_login(send_password(
 
 pub fn id_of(person: TestClient) -> Text { person.get("/me").text_at("id") }
 
+pub fn make_engineer(owner: TestClient, person: TestClient) {
+  expect owner.put("/engineers/{id_of(person)}", "").status() == 204
+}
+
+pub fn dismiss_engineer(owner: TestClient, person: TestClient) {
+  expect owner.delete("/engineers/{id_of(person)}").status() == 204
+}
+
+pub fn add_administrator(engineer: TestClient, person: TestClient, client_path: Str) {
+  expect engineer.put("{client_path}/administrators/{id_of(person)}", "").status() == 204
+}
+
+// Restarts the server with this OWNER_NAME, and the password that `log_in` sends.
+pub fn restart_with_owner(name: Str) {
+  scenarios.start(["OWNER_NAME={name}", "OWNER_PASSWORD={name} password"])
+}
+
 // Returns the reply's status.
 pub fn add_release(engineer: TestClient, name: Str, branch: Str, follows: Str) -> Int {
   release = json.object().put("name", name).put("branch", branch).put("follows", follows)
@@ -63,9 +80,22 @@ pub fn record(engineer: TestClient, change: Str, release: Str, happening: Str) {
   expect engineer.put("/changes/{change}/history/{release}", happening).status() == 200
 }
 
-// A client's path, and its one administrator, who has the client's name.
+// Adds a client that nobody administers, and returns its path.
+pub fn register_client(
+  engineer: TestClient,
+  name: Str,
+  installed: Str,
+  target: Str,
+  modules: List<Text> = ["payroll"],
+) -> Text {
+  client = json.object().put("name", name).put("installed", installed).put("target", target)
+  "/clients/{engineer.post("/clients", client.put("modules", modules).finish()).text_at("id")}"
+}
+
+// A client's path, and the administrator who acts for it.
 pub data Account { path: Text, admin: TestClient }
 
+// Adds a client with one administrator, who has the client's name.
 pub fn add_client(
   engineer: TestClient,
   name: Str,
@@ -73,11 +103,43 @@ pub fn add_client(
   target: Str,
   modules: List<Text> = ["payroll"],
 ) -> Account {
-  client = json.object().put("name", name).put("installed", installed).put("target", target)
-  id = engineer.post("/clients", client.put("modules", modules).finish()).text_at("id")
+  path = register_client(engineer, name, installed, target, modules)
   admin = sign_up(name)
-  expect engineer.put("/clients/{id}/administrators/{id_of(admin)}", "").status() == 204
-  Account { path: "/clients/{id}", admin }
+  add_administrator(engineer, admin, path)
+  Account { path, admin }
+}
+
+// `path` is what follows the client's own.
+pub fn Account.get(self, path: Str = "") -> Reply { @admin.get("{@path}{path}") }
+
+pub fn Account.entry(self, change: Str) -> Reply { @get("/notes/{change}") }
+
+pub fn Account.version(self, change: Str) -> Text { @entry(change).text_at("version") }
+
+pub fn Account.is_acknowledged(self, change: Str) -> Bool {
+  @entry(change).json_at("acknowledged") != "null"
+}
+
+// With no `version`, it sends the one that the entry has now.
+pub fn Account.send_acknowledgment(self, change: Str, version: Str? = none) -> Reply {
+  seen = json.object().put("version", version else @version(change)).finish()
+  @admin.put("{@path}/notes/{change}/acknowledgment", seen)
+}
+
+pub fn Account.acknowledge(self, change: Str) {
+  expect @send_acknowledgment(change).status() == 200
+}
+
+pub fn Account.change_upgrade(self, patch: Str) {
+  expect @admin.patch(@path, patch).status() == 200
+}
+
+pub fn Account.set_target(self, release: Str) {
+  @change_upgrade(json.object().put("target", release).finish())
+}
+
+pub fn Account.ask(self, change: Str, text: Str) -> Reply {
+  @admin.post("{@path}/notes/{change}/questions", json.object().put("text", text).finish())
 }
 
 // Fix A is shipped in 2.1 and copied to 1.1, and both clients go from 1.0 to 2.2. Ann administers
@@ -89,36 +151,6 @@ pub fn set_up_two_clients() -> TwoClients {
   a = post_change(owner, "A", action: "Recalculate")
   record(owner, a, "2.1", shipped)
   record(owner, a, "1.1", copied)
-  bolt = `{"name":"Bolt","installed":"1.0","target":"2.2","modules":["payroll"]}`
-  TwoClients {
-    owner,
-    a,
-    acme: add_client(owner, "ann", "1.0", "2.2"),
-    bolt: "/clients/{owner.post("/clients", bolt).text_at("id")}",
-  }
-}
-
-pub fn add_administrator(engineer: TestClient, person: TestClient, client_path: Str) {
-  expect engineer.put("{client_path}/administrators/{id_of(person)}", "").status() == 204
-}
-
-pub fn Account.entry(self, change: Str) -> Reply { @admin.get("{@path}/notes/{change}") }
-
-pub fn Account.version(self, change: Str) -> Text { @entry(change).text_at("version") }
-
-pub fn Account.is_acknowledged(self, change: Str) -> Bool {
-  @entry(change).json_at("acknowledged") != "null"
-}
-
-pub fn Account.acknowledge(self, change: Str, version: Str) -> Reply {
-  seen = json.object().put("version", version).finish()
-  @admin.put("{@path}/notes/{change}/acknowledgment", seen)
-}
-
-pub fn Account.set_target(self, release: Str) {
-  expect @admin.patch(@path, json.object().put("target", release).finish()).status() == 200
-}
-
-pub fn Account.ask(self, change: Str, text: Str) -> Reply {
-  @admin.post("{@path}/notes/{change}/questions", json.object().put("text", text).finish())
+  acme = add_client(owner, "ann", "1.0", "2.2")
+  TwoClients { owner, a, acme, bolt: register_client(owner, "Bolt", "1.0", "2.2") }
 }
