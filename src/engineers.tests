@@ -1,8 +1,8 @@
 import tasks
 import server/scenarios { TestClient }
 import ./scenes {
-  Account, TwoClients, add_administrator, dismiss_engineer, id_of, log_in, make_engineer,
-  restart_with_owner, set_up_two_clients, sign_up, with_server,
+  Account, Cast, add_administrator, dismiss_engineer, id_of, log_in, make_engineer, register_client,
+  restart_with_owner, set_up_acme, set_up_catalog, sign_up, with_server,
 }
 
 test "the owner appoints and dismisses engineers, and nobody else does" with scenarios {
@@ -58,7 +58,9 @@ const no_modules = `{"modules":[]}`
 
 test "a dismissed engineer loses every client, and what they did there stays" with scenarios {
   with_server(() => {
-    TwoClients { owner, a, acme, bolt } = set_up_two_clients()
+    Cast { owner, acme, ids } = set_up_acme()
+    a = ids["A"]
+    bolt = register_client(owner, "Bolt", "1.0", "2.2")
     (eve, sam) = (sign_up("eve"), sign_up("sam"))
     add_administrator(owner, eve, bolt)
     make_engineer(owner, eve)
@@ -89,7 +91,8 @@ test "a dismissed engineer loses every client, and what they did there stays" wi
 
 test "they can be appointed again, and only an engineer's dismissal ends a place" with scenarios {
   with_server(() => {
-    TwoClients { owner, acme, bolt, .. } = set_up_two_clients()
+    Cast { owner, acme, .. } = set_up_acme()
+    bolt = register_client(owner, "Bolt", "1.0", "2.2")
     eve = sign_up("eve")
     make_engineer(owner, eve)
     add_administrator(eve, eve, acme.path)
@@ -111,7 +114,7 @@ test "they can be appointed again, and only an engineer's dismissal ends a place
 
 test "an earlier owner loses their clients too" with scenarios {
   with_server(() => {
-    TwoClients { owner, acme, .. } = set_up_two_clients()
+    Cast { owner, acme, .. } = set_up_acme()
     restart_with_owner("heir")
     add_administrator(owner, owner, acme.path)
     dismiss_engineer(log_in("heir"), owner)
@@ -122,7 +125,8 @@ test "an earlier owner loses their clients too" with scenarios {
 // The first reply was given at the role that Eve has again once she's dismissed.
 test "repeating an old write doesn't show a dismissed engineer their client" with scenarios {
   with_server(() => {
-    TwoClients { owner, bolt, .. } = set_up_two_clients()
+    owner = set_up_catalog()
+    bolt = register_client(owner, "Bolt", "1.0", "2.2")
     eve = sign_up("eve")
     add_administrator(owner, eve, bolt)
     keyed = eve.with_header("idempotency-key", "move")
@@ -139,7 +143,7 @@ test "an engineer can't keep a client by appointing themselves as they're dismis
     with scenarios {
   set_time_limit(120s)
   with_server(() => {
-    TwoClients { owner, acme, .. } = set_up_two_clients()
+    Cast { owner, acme, .. } = set_up_acme()
     eve = sign_up("eve")
     make_engineer(owner, eve)
     id = id_of(eve)
@@ -157,7 +161,8 @@ test "an engineer can't keep a client by appointing themselves as they're dismis
 test "whatever fails, an engineer's role and places end together" with scenarios {
   set_time_limit(120s)
   with_server(() => {
-    TwoClients { owner, acme, bolt, .. } = set_up_two_clients()
+    Cast { owner, acme, .. } = set_up_acme()
+    bolt = register_client(owner, "Bolt", "1.0", "2.2")
     eve = sign_up("eve")
     make_engineer(owner, eve)
     for path in [acme.path, bolt] { add_administrator(eve, eve, path) }

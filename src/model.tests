@@ -4,7 +4,8 @@ import format
 import json { Json }
 import server/scenarios { TestClient, kill, start }
 import ./scenes {
-  Account, add_client, add_release, copied, log_in, post_change, reversed, shipped, with_server,
+  Account, add_client, add_release, copied, post_change, read_all, reversed, set_up_modules,
+  shipped, with_server,
 }
 
 type Number = Int where 0 <= it <= 5  // of a release
@@ -39,6 +40,8 @@ data Entry {
   modules: List<Text>,
   actions: List<Action>,
 }
+
+Entry is Json
 
 data Change { id: Text, wording: Wording, marks: Map<Int, Mark> = Map() }
 data Upgrade is Json { installed: Text, target: Text }
@@ -273,28 +276,12 @@ data Target is Json {
   dropped: Int,
 }
 
-data Page<T> { items: List<T>, next: Text? }
-Entry is Json
-Page<T: Json + Owned> is Json
-
-// Reads a list a page at a time. `path` ends where a query's next field can begin.
-fn read_all<T: Json + Owned + Copy>(account: Account, path: Str, limit: Int) -> List<T> {
-  var items = List<T>(), from = ""
-  loop {
-    reply = account.get("{path}limit={limit}&from={from}")
-    page = json.decode<Page<T>>(reply.body)
-    items.extend(page.items)
-    from = page.next else return items
-    expect not page.items.is_empty()
-  }
-}
-
 fn Model.is_acknowledged(self, who: Int, entry: Entry) -> Bool {
   @clients[who].acknowledged.any((_, seen) => seen == entry)
 }
 
 fn Model.compare_notes(self, who: Int, page_size: Int = 100) {
-  shown = read_all<ShownEntry>(@clients[who].account, "/notes?", page_size)
+  shown = @clients[who].account.read_all<ShownEntry>("/notes", page_size)
   expect shown.map(item => item.entry.value) == [0, 1].filter_map(what => @entry(who, what))
   expect shown.all(
     item => (item.acknowledged is not none) == @is_acknowledged(who, item.entry.value)
@@ -308,7 +295,7 @@ fn Model.would_be_acknowledged(self, who: Int, what: Int, target: Int) -> Bool {
 
 fn Model.compare_previews(self, who: Int) {
   for target in 0..=5 {
-    shown = read_all<ShownEntry>(@clients[who].account, "/notes?target=r{target}&", 1)
+    shown = @clients[who].account.read_all<ShownEntry>("/notes?target=r{target}", 1)
     expect shown.map(item => (item.entry.value, item.acknowledged is not none))
       == [0, 1].filter_map(what => {
         (try @entry_at(who, what, target), @would_be_acknowledged(who, what, target))
@@ -342,17 +329,17 @@ fn Model.target(self, who: Int, target: Int) -> Target {
 }
 
 fn Model.compare_targets(self, who: Int, page_size: Int = 100) {
-  expect read_all<Target>(@clients[who].account, "/targets?", page_size)
+  expect @clients[who].account.read_all<Target>("/targets", page_size)
     == List.filled_by(6, target => @target(who, target))
 }
 
 fn Model.compare_filtered_targets(self, who: Int) {
   account = @clients[who].account
-  expect read_all<Target>(account, "/targets?nothing_missing=true&", 1)
+  expect account.read_all<Target>("/targets?nothing_missing=true", 1)
     == List.filled_by(6, target => @target(who, target)).filter(row => row.missing == 0)
 
   for change in @changes {
-    expect read_all<Target>(account, "/targets?has={change.id}&", 2)
+    expect account.read_all<Target>("/targets?has={change.id}", 2)
       == [0, 1, 2, 3, 4, 5]
         .filter(target => @replay(change, target).0)
         .map(target => @target(who, target))
@@ -369,33 +356,32 @@ fn Model.questions_reaching(self, who: Int) -> List<ShownQuestion> {
 }
 
 fn Model.compare_questions(self, who: Int, page_size: Int = 100) {
-  shown = read_all<ShownQuestion>(@clients[who].account, "/questions?", page_size)
+  shown = @clients[who].account.read_all<ShownQuestion>("/questions", page_size)
   expect shown == @questions_reaching(who)
 }
 
 fn Model.compare_filtered_questions(self, who: Int) {
   account = @clients[who].account
   for target in 0..=5 {
-    query = "questions?upgrade_to=r{target}&"
+    query = "questions?upgrade_to=r{target}"
     kept = @questions_reaching(who).filter(question => question.upgrade?.target == "r{target}")
-    expect read_all<ShownQuestion>(account, "/{query}", 1) == kept
+    expect account.read_all<ShownQuestion>("/{query}", 1) == kept
     for entry in [0, 1].filter_map(what => @entry(who, what)) {
-      expect read_all<ShownQuestion>(account, "/notes/{entry.change}/{query}", 1)
+      expect account.read_all<ShownQuestion>("/notes/{entry.change}/{query}", 1)
         == kept.filter(question => question.change == entry.change)
     }
   }
 }
 
 fn Model.compare_engineers_questions(self) {
-  engineer = Account { path: "", admin: @engineer }
   asked =
     @questions.map((Question { id, answer, upgrade, .. }) => WholeQuestion { id, answer, upgrade })
-  expect read_all<WholeQuestion>(engineer, "/questions?", 100) == asked
+  expect read_all<WholeQuestion>(@engineer, "/questions", 100) == asked
   for target in 0..=5 {
-    path = "/questions?upgrade_to=r{target}&"
+    path = "/questions?upgrade_to=r{target}"
     kept = asked.filter(question => question.upgrade.target == "r{target}")
-    expect read_all<WholeQuestion>(engineer, path, 1) == kept
-    expect read_all<WholeQuestion>(engineer, "{path}unanswered=true&", 1)
+    expect read_all<WholeQuestion>(@engineer, path, 1) == kept
+    expect read_all<WholeQuestion>(@engineer, "{path}&unanswered=true", 1)
       == kept.filter(question => question.answer is none)
   }
 }
@@ -407,12 +393,11 @@ fn Model.compare_narrower_reads(self, who: Int) {
   @compare_targets(who, page_size: 1)
   account = @clients[who].account
   entries = [0, 1].filter_map(what => @entry(who, what))
-  expect read_all<ShownEntry>(account, "/notes?unacknowledged=true&", 1)
-      .map(item => item.entry.value)
+  expect account.read_all<ShownEntry>("/notes?unacknowledged=true", 1).map(item => item.entry.value)
     == entries.filter(entry => not entry.actions.is_empty() and not @is_acknowledged(who, entry))
 
   for what, change in @changes {
-    path = "/notes/{change.id}/questions?"
+    path = "/notes/{change.id}/questions"
     entry = @entry(who, what) else {
       expect account.entry(change.id).status() == 404
       expect account.get(path).status() == 404
@@ -420,16 +405,14 @@ fn Model.compare_narrower_reads(self, who: Int) {
     }
 
     expect json.decode<Entry>(account.entry(change.id).body) == entry
-    expect read_all<ShownQuestion>(account, path, 1)
+    expect account.read_all<ShownQuestion>(path, 1)
       == @questions_reaching(who).filter(question => question.change == change.id)
   }
 }
 
 fn set_up(shape: [Number; 5]) -> Model {
-  engineer = log_in("owner")
+  engineer = set_up_modules()
   var model = Model { engineer }
-  expect engineer.post("/modules", `{"name":"payroll","title":"Payroll"}`).status() == 201
-  expect engineer.post("/modules", `{"name":"stock","title":"Stock"}`).status() == 201
   expect engineer.post("/releases", `{"name":"r0","branch":"b0"}`).status() == 201
   for index, choice in shape {
     (release, parent) = (index + 1, index - choice % (index + 1))

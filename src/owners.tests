@@ -2,8 +2,8 @@
 import server/scenarios { anonymous, checkpoint, start }
 import ./main
 import ./scenes {
-  TwoClients, dismiss_engineer, log_in, make_engineer, restart_with_owner, set_up_two_clients,
-  sign_up, with_server,
+  Cast, dismiss_engineer, log_in, make_engineer, restart_with_owner, set_up_acme, sign_up,
+  with_server,
 }
 
 fn login_status(name: Str, password: Str) -> Int {
@@ -30,7 +30,7 @@ test "a new password for an owner is ignored, and the log says so" with scenario
 
 test "the service doesn't start with someone else's name, or a bad password" with scenarios {
   with_server(() => {
-    TwoClients { acme, .. } = set_up_two_clients()
+    Cast { acme, .. } = set_up_acme()
     expect_refused_start("OWNER_NAME=ann", reason: "isn't an owner")
     expect_refused_start("OWNER_NAME=heir OWNER_PASSWORD=x", reason: "8 to 4096 characters")
 
@@ -57,7 +57,7 @@ test "without OWNER_NAME, it starts with its data as it was" with scenarios {
     scenarios.send_sigterm()
     process = scenarios.start_command("OWNER_NAME=owner 'OWNER_PASSWORD=owner password'")
     expect process.wait_for_exit(10s) is none
-    TwoClients { owner, acme, .. } = set_up_two_clients()
+    Cast { owner, acme, .. } = set_up_acme()
     process.signal(:term)
     expect process.wait_for_exit(10s) == 0
 

@@ -1,5 +1,5 @@
 import server/scenarios { Reply, anonymous }
-import ./scenes { TwoClients, set_up_two_clients, sign_up, with_server }
+import ./scenes { Cast, set_up_acme, sign_up, with_server }
 
 fn expect_unknown(reply: Reply, name: Str) {
   expect reply.status() == 400
@@ -8,7 +8,8 @@ fn expect_unknown(reply: Reply, name: Str) {
 
 test "a misspelled filter is refused" with scenarios {
   with_server(() => {
-    TwoClients { owner, a, acme, .. } = set_up_two_clients()
+    Cast { owner, acme, ids } = set_up_acme()
+    a = ids["A"]
     (ann, path) = (acme.admin, acme.path)
     expect_unknown(ann.get("{path}/targets?nothing-missing=true"), "nothing-missing")
     expect_unknown(ann.get("{path}/targets?Branch=2.x"), "Branch")
@@ -24,7 +25,8 @@ test "a misspelled filter is refused" with scenarios {
 
 test "empty values, writes and reads that take no query are let through" with scenarios {
   with_server(() => {
-    TwoClients { a, acme, .. } = set_up_two_clients()
+    Cast { acme, ids, .. } = set_up_acme()
+    a = ids["A"]
     (ann, path) = (acme.admin, acme.path)
     expect ann.get("{path}/notes?target=&from=&limit=5").status() == 200
     expect ann.get("{path}/notes?").status() == 200
@@ -37,7 +39,7 @@ test "empty values, writes and reads that take no query are let through" with sc
 
 test "it's refused after sign-in, and before the client is looked up" with scenarios {
   with_server(() => {
-    TwoClients { acme, .. } = set_up_two_clients()
+    Cast { acme, .. } = set_up_acme()
     expect anonymous().get("{acme.path}/notes?traget=2.0").status() == 401
     expect acme.admin.get("/questions?unanswerd=true").status() == 403
 
@@ -79,7 +81,8 @@ const every_name =
 test "every read that takes a query refuses just the names that it doesn't take" with scenarios {
   set_time_limit(120s)
   with_server(() => {
-    TwoClients { owner, a, acme, .. } = set_up_two_clients()
+    Cast { owner, acme, ids } = set_up_acme()
+    a = ids["A"]
     var names: List<(Str, Str)> = copy spellings[..]
     for name in every_name.words() { names.push((name, name)) }
 

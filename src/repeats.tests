@@ -1,7 +1,7 @@
 // What a write gets when it repeats an Idempotency-Key.
 import server/scenarios { wait }
 import ./scenes {
-  TwoClients, add_administrator, dismiss_engineer, id_of, set_up_two_clients, with_server,
+  Cast, add_administrator, dismiss_engineer, id_of, register_client, set_up_acme, with_server,
 }
 
 const move = `{"target":"2.1"}`
@@ -9,7 +9,7 @@ const move = `{"target":"2.1"}`
 test "a key lasts 24 hours, and a repeat doesn't extend it" with scenarios {
   set_time_limit(120s)
   with_server(() => {
-    TwoClients { acme, .. } = set_up_two_clients()
+    Cast { acme, .. } = set_up_acme()
     keyed = acme.admin.with_header("idempotency-key", "move")
     first = keyed.patch(acme.path, move)
     expect first.status() == 200
@@ -29,7 +29,8 @@ test "a key lasts 24 hours, and a repeat doesn't extend it" with scenarios {
 
 test "a repeat gets 409 once its sender is dismissed from any client" with scenarios {
   with_server(() => {
-    TwoClients { owner, acme, bolt, .. } = set_up_two_clients()
+    Cast { owner, acme, .. } = set_up_acme()
+    bolt = register_client(owner, "Bolt", "1.0", "2.2")
     add_administrator(owner, acme.admin, bolt)
     keyed = acme.admin.with_header("idempotency-key", "move")
     first = keyed.patch(acme.path, move)

@@ -1,5 +1,5 @@
 // Helpers for the tests that run the real server on a simulated network, disk and clock.
-import json
+import json { Json }
 import server/scenarios { Reply, TestClient, anonymous, as_user }
 import ./main
 
@@ -40,15 +40,21 @@ pub fn add_release(engineer: TestClient, name: Str, branch: Str, follows: Str) -
   engineer.post("/releases", release.finish()).status()
 }
 
-// Registers the modules payroll and stock, and these releases. Returns the owner, as an engineer.
+// Registers the modules payroll and stock. Returns the owner, as an engineer.
+pub fn set_up_modules() -> TestClient {
+  owner = log_in("owner")
+  expect owner.post("/modules", `{"name":"payroll","title":"Payroll"}`).status() == 201
+  expect owner.post("/modules", `{"name":"stock","title":"Stock"}`).status() == 201
+  owner
+}
+
+// The same, and these releases too.
 //
 //     1.0 - 1.1 - 1.2
 //        \
 //         2.0 - 2.1 - 2.2
 pub fn set_up_catalog() -> TestClient {
-  owner = log_in("owner")
-  expect owner.post("/modules", `{"name":"payroll","title":"Payroll"}`).status() == 201
-  expect owner.post("/modules", `{"name":"stock","title":"Stock"}`).status() == 201
+  owner = set_up_modules()
   expect owner.post("/releases", `{"name":"1.0","branch":"1.x"}`).status() == 201
   expect add_release(owner, "1.1", "1.x", follows: "1.0") == 201
   expect add_release(owner, "1.2", "1.x", follows: "1.1") == 201
@@ -142,15 +148,56 @@ pub fn Account.ask(self, change: Str, text: Str) -> Reply {
   @admin.post("{@path}/notes/{change}/questions", json.object().put("text", text).finish())
 }
 
-// Fix A is shipped in 2.1 and copied to 1.1, and both clients go from 1.0 to 2.2. Ann administers
-// Acme, and nobody administers Bolt, so `bolt` is only its path.
-pub data TwoClients { owner: TestClient, a: Text, acme: Account, bolt: Text }
+// The engineer, the client and the changes that a test is about. `ids` has each change by its
+// title.
+pub data Cast { owner: TestClient, acme: Account, ids: Map<Text, Text> = Map() }
 
-pub fn set_up_two_clients() -> TwoClients {
+// Posts a fix, and records what happened to it in each of these releases.
+pub fn Cast.post(
+  edit self,
+  title: Str,
+  history: [(Str, Text)],
+  action: Text? = none,
+  module: Str = "payroll",
+) {
+  id = post_change(@owner, title, [module], action)
+  for (release, happening) in history { record(@owner, id, release, happening) }
+  @ids[title] = id
+}
+
+// Fix A is shipped in 2.1 and copied to 1.1. Acme goes from 1.0 to 2.2, and Ann administers it.
+pub fn set_up_acme() -> Cast {
   owner = set_up_catalog()
-  a = post_change(owner, "A", action: "Recalculate")
-  record(owner, a, "2.1", shipped)
-  record(owner, a, "1.1", copied)
-  acme = add_client(owner, "ann", "1.0", "2.2")
-  TwoClients { owner, a, acme, bolt: register_client(owner, "Bolt", "1.0", "2.2") }
+  var cast = Cast { owner, acme: add_client(owner, "ann", "1.0", "2.2") }
+  cast.post("A", [("2.1", shipped), ("1.1", copied)], action: "Recalculate")
+  cast
+}
+
+// This isn't the server's own type, so that a mistake in that one shows.
+data Page<T> { items: List<T>, next: Text? }
+Page<T: Json + Owned> is Json
+
+fn page_of<T: Json + Owned>(reply: Reply) -> Page<T> {
+  expect reply.status() == 200
+  json.decode<Page<T>>(reply.body)
+}
+
+pub fn items_of<T: Json + Owned + Copy>(reply: Reply) -> List<T> { page_of<T>(reply).items }
+
+// Reads a whole list, and expects each page to be full but the last, which mustn't be an empty one
+// after others. `path` may have a query.
+pub fn read_all<T: Json + Owned + Copy>(reader: TestClient, path: Str, limit: Int) -> List<T> {
+  separator = if path.has('?') { "&" } else { "?" }
+  var items = List<T>(), from = ""
+  loop {
+    page = page_of<T>(reader.get("{path}{separator}limit={limit}&from={from}"))
+    expect page.items.size <= limit and (items.is_empty() or not page.items.is_empty())
+    items.extend(page.items)
+    from = page.next else return items
+    expect page.items.size == limit
+  }
+}
+
+pub fn Account.read_all<T: Json + Owned + Copy>(self, path: Str, limit: Int) -> List<T> {
+  read_all<T>(@admin, "{@path}{path}", limit)
 }

@@ -1,4 +1,3 @@
-import ./history { Event }
 import ./plans
 import ./posts { Change, Post }
 import ./state { State, Upgrade }
