@@ -10,41 +10,33 @@ from concurrent.futures import ThreadPoolExecutor
 from pathlib import Path
 
 sys.path.insert(0, str(Path(__file__).resolve().parent.parent / "test"))
-from run import OWNER, Caller, add_catalog, in_parallel, longest_history, post, running_server, timed
+from harness import (
+    Caller, acknowledge_all, add_client, longest_history, longest_post, post_copies,
+    read_versions, running_server, set_up, timed,
+)
 
 CHANGE_COUNT = 50_000
 
 with running_server():
-    owner = Caller().call("POST", "/login", OWNER)
-    ann = Caller().call("POST", "/join", {"name": "ann", "password": "ann's password"})
-    modules = add_catalog(owner, release_count=102)
-    upgrade = {"name": "Acme", "installed": "r0", "target": "r100", "modules": modules[-1:]}
-    client = "/clients/" + Caller(owner).call("POST", "/clients", upgrade, 201)["id"]
-    Caller(owner).call("PUT", f"{client}/administrators/{ann['id']}", status=204)
+    owner, ann, modules = set_up(release_count=102)
+    client = add_client(Caller(owner), [ann], "r0", "r100", modules[-1:])
 
     with timed("post the changes"):
-        heavy = post(modules, longest_history(101))  # Its records are in r1 to r100.
-        in_parallel(
-            owner,
-            range(CHANGE_COUNT - 1),
-            lambda caller, _: caller.call("POST", "/changes", heavy, 201),
-        )
+        heavy = longest_post(modules, longest_history(101))  # Its records are in r1 to r100.
+        post_copies(owner, heavy, CHANGE_COUNT - 1)
     # The last one has room for another record.
-    Caller(owner).call("POST", "/changes", post(modules, longest_history(101)[:-2]), 201)
+    Caller(owner).call("POST", "/changes", longest_post(modules, longest_history(101)[:-2]), 201)
 
     with timed("read every page of the notes"):
-        versions = {each["change"]: each["version"] for each in Caller(ann).pages(f"{client}/notes")}
+        versions = read_versions(Caller(ann), client)
     assert len(versions) == CHANGE_COUNT
     first, *_, last = versions
-
-    def acknowledge(caller, change):
-        caller.call("PUT", f"{client}/notes/{change}/acknowledgment", {"version": versions[change]})
 
     def is_acknowledged(change):
         return Caller(ann).call("GET", f"{client}/notes/{change}")["acknowledged"] is not None
 
     with timed("acknowledge every entry"):
-        in_parallel(ann, list(versions), acknowledge)
+        acknowledge_all(ann, client, versions)
 
     with timed("list the targets"):
         rows = Caller(ann).call("GET", f"{client}/targets?limit=100")["items"]

@@ -8,24 +8,18 @@ import sys
 from pathlib import Path
 
 sys.path.insert(0, str(Path(__file__).resolve().parent.parent / "test"))
-from run import OWNER, Caller, add_catalog, in_parallel, longest_history, post, running_server, timed
+from harness import (
+    Caller, acknowledge_all, add_client, in_parallel, longest_history, longest_post, post_copies,
+    read_versions, running_server, set_up, timed,
+)
 
 with running_server():
-    owner = Caller().call("POST", "/login", OWNER)
-    ann = Caller().call("POST", "/join", {"name": "ann", "password": "ann's password"})
-    modules = add_catalog(owner, release_count=104)
-    upgrade = {"name": "Acme", "installed": "r0", "target": "r100", "modules": modules[-1:]}
-    client = "/clients/" + Caller(owner).call("POST", "/clients", upgrade, 201)["id"]
-    Caller(owner).call("PUT", f"{client}/administrators/{ann['id']}", status=204)
+    owner, ann, modules = set_up(release_count=104)
+    client = add_client(Caller(owner), [ann], "r0", "r100", modules[-1:])
 
-    heavy = post(modules, longest_history(101))  # Its records are in r1 to r100.
-    in_parallel(owner, range(14_000), lambda caller, _: caller.call("POST", "/changes", heavy, 201))
-    versions = {each["change"]: each["version"] for each in Caller(ann).pages(f"{client}/notes")}
-
-    def acknowledge(caller, change):
-        caller.call("PUT", f"{client}/notes/{change}/acknowledgment", {"version": versions[change]})
-
-    in_parallel(ann, list(versions), acknowledge)
+    heavy = longest_post(modules, longest_history(101))  # Its records are in r1 to r100.
+    post_copies(owner, heavy, 14_000)
+    acknowledge_all(ann, client, read_versions(Caller(ann), client))
 
     with timed("change the target three times at once"):
         in_parallel(

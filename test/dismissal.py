@@ -3,37 +3,31 @@
 
 That's more than two writes can end, so it takes three.
 """
-from run import OWNER, Caller, add_catalog, in_parallel, running_server, timed
+from harness import Caller, add_client, in_parallel, running_server, set_up, timed
 
 
 def main(client_count=21_000):
     with running_server():
-        owner = Caller().call("POST", "/login", OWNER)
-        eve = Caller().call("POST", "/join", {"name": "eve", "password": "eve's password"})
-        Caller(owner).call("PUT", f"/engineers/{eve['id']}", status=204)
-        modules = add_catalog(owner, release_count=1)
-        upgrade = {"name": "Acme", "installed": "r0", "target": "r0", "modules": modules[:1]}
+        owner, ann, modules = set_up(release_count=1)
+        Caller(owner).call("PUT", f"/engineers/{ann['id']}", status=204)
 
         clients = []
 
         def take_client(caller, _):
-            client = caller.call("POST", "/clients", upgrade, 201)["id"]
-            for member in [eve, owner]:
-                caller.call("PUT", f"/clients/{client}/administrators/{member['id']}", status=204)
-            clients.append(client)
+            clients.append(add_client(caller, [ann, owner], "r0", "r0", modules[:1]))
 
-        in_parallel(eve, range(client_count), take_client)
+        in_parallel(ann, range(client_count), take_client)
 
         Caller(owner).call("DELETE", f"/engineers/{owner['id']}", status=403)
         with timed(f"dismiss the administrator of {client_count} clients"):
-            Caller(owner).call("DELETE", f"/engineers/{eve['id']}", status=204)
+            Caller(owner).call("DELETE", f"/engineers/{ann['id']}", status=204)
 
     with running_server():
-        assert list(Caller(eve).pages("/clients")) == []
+        assert list(Caller(ann).pages("/clients")) == []
 
         # Neither her dismissal nor the one that was refused cost the owner a place.
         def check_client(caller, client):
-            [left] = caller.call("GET", f"/clients/{client}/administrators")["administrators"]
+            [left] = caller.call("GET", f"{client}/administrators")["administrators"]
             assert left["id"] == owner["id"]
 
         in_parallel(owner, clients, check_client)

@@ -7,15 +7,15 @@ import os
 import shutil
 from pathlib import Path
 
-from run import Caller, running_server
+from harness import Caller, log_in, running_server
 
 # The text, time, answer and upgrade of each, oldest first.
 ANSWERED = ("Will we get this back?", "2027-01-09T04:47:42.047Z", "Yes, in 2.1.", None)
 UNANSWERED = ("When?", "2027-01-09T04:47:42.048Z", None, None)
 
 
-def log_in(name):
-    return Caller(Caller().call("POST", "/login", {"name": name, "password": f"{name} password"}))
+def caller_named(name):
+    return Caller(log_in(name, f"{name} password"))
 
 
 def questions(reader, path, filters=""):
@@ -28,7 +28,7 @@ def questions(reader, path, filters=""):
 shutil.copytree(Path(__file__).parent / "old_data", os.environ.get("DATA", "data"))
 
 with running_server():
-    engineer, admin = log_in("owner"), log_in("acme")
+    engineer, admin = caller_named("owner"), caller_named("acme")
     [acme] = admin.pages("/clients")
     client = f"/clients/{acme['id']}"
     [entry] = admin.pages(f"{client}/notes")
@@ -48,7 +48,7 @@ with running_server():
     asked = admin.call("POST", about_entry, {"text": "Why?"}, 201)
 
 with running_server():
-    assert questions(log_in("owner"), "/questions") == [
+    assert questions(caller_named("owner"), "/questions") == [
         ANSWERED,
         ("When?", waiting["at"], "In May.", None),
         ("Why?", asked["at"], None, {"installed": "1.1", "target": "2.0"}),

@@ -6,7 +6,7 @@ import re
 import subprocess
 from pathlib import Path
 
-from run import OWNER, Caller, running_server
+from harness import OWNER, Caller, add_client, add_release, log_in, running_server
 
 README = (Path(__file__).parent.parent / "README.md").read_text()
 
@@ -24,16 +24,9 @@ def run_shell(script, **variables):
 
 def printed_actions(owner, installed, target):
     """Adds a client with this upgrade, and returns what the example prints for it."""
-    engineer = Caller(owner)
-    upgrade = {"name": "Bolt", "installed": installed, "target": target, "modules": ["payroll"]}
-    client = "/clients/" + engineer.call("POST", "/clients", upgrade, 201)["id"]
-    engineer.call("PUT", f"{client}/administrators/{ann['id']}", status=204)
+    client = add_client(Caller(owner), [ann], installed, target, ["payroll"], name="Bolt")
     printed = run_shell(example("The order of actions"), ann=ann["token"], acme=client)
     return client, printed.splitlines()
-
-
-def add_release(engineer, name, branch, follows):
-    engineer.call("POST", "/releases", {"name": name, "branch": branch, "follows": follows}, 201)
 
 
 def post_change(engineer, action, history):
@@ -74,8 +67,7 @@ with running_server():
     assert '"error"' not in printed, printed
     assert printed.endswith("\n2.1: Recalculate open pay runs\n"), printed
 
-    owner = Caller().call("POST", "/login", OWNER)
-    ann = Caller().call("POST", "/login", {"name": "ann", "password": "her own password"})
+    owner, ann = log_in(**OWNER), log_in("ann", "her own password")
     engineer = Caller(owner)
     add_release(engineer, "2.2", "2.x", follows="2.1")
     add_release(engineer, "10.0", "10.x", follows="2.2")

@@ -5,15 +5,17 @@ import time
 from collections import Counter
 from concurrent.futures import ThreadPoolExecutor
 
-from run import OWNER, Caller, add_catalog, in_parallel, post, running_server, timed
+from harness import (
+    Caller, acknowledge_all, add_client, add_release, in_parallel, longest_post, read_versions,
+    running_server, set_up, timed,
+)
 
 
 def add_side_branches(engineer, main_count):
     """Gives every tenth release of the main branch a branch of ten."""
     for number in range(main_count):
         follows = f"s{number - 1}" if number % 10 else f"r{number}"
-        release = {"name": f"s{number}", "branch": f"side{number // 10}", "follows": follows}
-        engineer.call("POST", "/releases", release, 201)
+        add_release(engineer, f"s{number}", f"side{number // 10}", follows)
 
 
 def history(number, main_count, record_count):
@@ -46,14 +48,13 @@ def main(
     write_seconds=2,
 ):
     with running_server():
-        owner = Caller().call("POST", "/login", OWNER)
-        ann = Caller().call("POST", "/join", {"name": "ann", "password": "ann's password"})
         main_count = release_count // 2
-        modules = add_catalog(owner, main_count)[-module_count:]
+        owner, ann, modules = set_up(main_count)
+        modules = modules[-module_count:]
         add_side_branches(Caller(owner), main_count)
 
         def add_change(caller, number):
-            change = post(modules, history(number, main_count, record_count))
+            change = longest_post(modules, history(number, main_count, record_count))
             caller.call("POST", "/changes", change, 201)
 
         with timed("post the changes"):
@@ -62,19 +63,13 @@ def main(
         # Only the installed release's branch has this fix. So a search for the targets that have it,
         # or that have nothing missing, goes through every release.
         engineer, last = Caller(owner), f"r{main_count - 1}"
-        hotfix = post(modules, [{"release": "s0", "event": "shipped"}])
+        hotfix = longest_post(modules, [{"release": "s0", "event": "shipped"}])
         hotfix = engineer.call("POST", "/changes", hotfix, 201)["id"]
-        upgrade = {"name": "Acme", "installed": "s0", "target": last, "modules": modules[-1:]}
-        client = "/clients/" + engineer.call("POST", "/clients", upgrade, 201)["id"]
-        engineer.call("PUT", f"{client}/administrators/{ann['id']}", status=204)
-
-        def acknowledge(caller, entry):
-            caller.call("PUT", f"{client}/notes/{entry[0]}/acknowledgment", {"version": entry[1]})
+        client = add_client(engineer, [ann], "s0", last, modules[-1:])
 
         with timed("acknowledge every entry"):
-            entries = Caller(ann).pages(f"{client}/notes", "&unacknowledged=true")
-            seen = [(entry["change"], entry["version"]) for entry in entries]
-            in_parallel(ann, seen, acknowledge)
+            seen = read_versions(Caller(ann), client, "&unacknowledged=true")
+            acknowledge_all(ann, client, seen)
         assert len(seen) == change_count - 1
 
         def read_page(filters):

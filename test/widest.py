@@ -3,7 +3,7 @@
 import json
 import re
 
-from run import OWNER, Caller, add_catalog, post, running_server
+from harness import Caller, add_client, add_release, longest_post, running_server, set_up
 
 
 class EscapingCaller(Caller):
@@ -15,19 +15,17 @@ class EscapingCaller(Caller):
 
 
 with running_server():
-    owner = Caller().call("POST", "/login", OWNER)
-    ann = Caller().call("POST", "/join", {"name": "ann", "password": "ann's password"})
-    modules = add_catalog(owner, release_count=0)
+    owner, ann, modules = set_up(release_count=0)
     engineer, admin = EscapingCaller(owner), EscapingCaller(ann)
 
     first, *others = [f"{number:064}" for number in range(100)]
     engineer.call("POST", "/releases", {"name": first, "branch": first}, 201)
     for name in others:
-        engineer.call("POST", "/releases", {"name": name, "branch": name, "follows": first}, 201)
+        add_release(engineer, name, name, follows=first)
 
     reversal = {"event": "reversed", "action": "r" * 2_000}
     history = [{"release": name} | reversal for name in others]
-    largest = post(modules, history + [{"release": first, "event": "shipped", "action": None}])
+    largest = longest_post(modules, history + [{"release": first, "event": "shipped", "action": None}])
     saved = engineer.call("POST", "/changes", largest, 201)
     change = saved.pop("id")
     assert saved == largest
@@ -35,10 +33,8 @@ with running_server():
     engineer.call("PATCH", f"/changes/{change}", largest)
     engineer.call("PUT", f"/changes/{change}/history/{others[0]}", reversal)
 
-    upgrade = {"installed": first, "target": others[0], "modules": modules}
-    client = "/clients/" + engineer.call("POST", "/clients", upgrade | {"name": "n" * 200}, 201)["id"]
-    engineer.call("PUT", f"{client}/administrators/{ann['id']}", status=204)
-    admin.call("PATCH", client, upgrade | {"target": others[1]})
+    client = add_client(engineer, [ann], first, others[0], modules, name="n" * 200)
+    admin.call("PATCH", client, {"installed": first, "target": others[1], "modules": modules})
     question = admin.call("POST", f"{client}/notes/{change}/questions", {"text": "q" * 4_000}, 201)
     engineer.call("PUT", f"/questions/{question['id']}/answer", {"text": "a" * 4_000})
     [shown] = admin.pages(f"{client}/notes/{change}/questions", f"&upgrade_to={others[1]}")
