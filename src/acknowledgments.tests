@@ -1,8 +1,8 @@
 import tasks
 import server/scenarios
 import ./scenes {
-  Account, add_administrator, add_client, copied, id_of, post_change, record, reversed,
-  set_up_catalog, shipped, with_server,
+  Account, Cast, add_administrator, add_client, copied, id_of, post_change, record, reversed,
+  set_up_catalog, set_up_feature, shipped, sign_up, with_server,
 }
 
 test "an acknowledgment is for one client, and can be withdrawn" with scenarios {
@@ -41,6 +41,23 @@ test "an engineer who is made an administrator acknowledges in their own name" w
     as_eve = Account { ..acme, admin: eve }
     as_eve.acknowledge(id)
     expect acme.entry(id).text_at("acknowledged.by") == id_of(eve)
+  })
+}
+
+test "the first receipt outlasts a second administrator's, and reordered modules" with scenarios {
+  with_server(() => {
+    Cast { owner, acme, ids } = set_up_feature()
+    (a, as_sam) = (ids["A"], Account { ..acme, admin: sign_up("sam") })
+    add_administrator(owner, as_sam.admin, acme.path)
+    first = acme.send_acknowledgment(a)
+    expect first.status() == 200 and first.text_at("by") == id_of(acme.admin)
+
+    scenarios.wait(1m)
+    second = as_sam.send_acknowledgment(a)
+    expect second.status() == 200 and second.body == first.body
+
+    acme.change_upgrade(`{"modules":["stock","payroll"]}`)
+    expect acme.entry(a).json_at("acknowledged") == first.body
   })
 }
 

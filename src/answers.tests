@@ -1,5 +1,7 @@
 import server/scenarios
-import ./scenes { add_client, post_change, record, set_up_catalog, shipped, with_server }
+import ./scenes {
+  Cast, add_client, post_change, record, set_up_catalog, set_up_feature, shipped, with_server,
+}
 
 test "an engineer's answer reaches everyone who sees the question" with scenarios {
   with_server(() => {
@@ -17,5 +19,18 @@ test "an engineer's answer reaches everyone who sees the question" with scenario
 
     expect eve.delete("/questions/{id}").status() == 204
     expect bolt.get("/questions").int_at("items.size") == 0
+  })
+}
+
+test "a new answer replaces the last" with scenarios {
+  with_server(() => {
+    Cast { owner, acme, ids } = set_up_feature()
+    id = acme.ask(ids["A"], "Is it safe?").text_at("id")
+    for answer in [`{"text":"Yes"}`, `{"text":"No"}`] {
+      expect owner.put("/questions/{id}/answer", answer).status() == 200
+    }
+
+    listed = acme.get("/questions")
+    expect listed.int_at("items.size") == 1 and listed.text_at("items.0.answer") == "No"
   })
 }

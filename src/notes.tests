@@ -1,6 +1,7 @@
 import server/scenarios
 import ./scenes {
-  Account, add_client, copied, post_change, record, reversed, set_up_catalog, shipped, with_server,
+  Account, Cast, add_client, copied, post_change, record, reversed, set_up_catalog, set_up_feature,
+  shipped, with_server,
 }
 
 // Returns each entry's title and status.
@@ -73,5 +74,21 @@ test "notes come in pages, and can be narrowed to one status" with scenarios {
     expect headlines(acme, "?limit=2") == ["A: new", "C: lost"]
     expect headlines(acme, "?from={next}") == ["D: new"]
     expect headlines(acme, "?status=lost") == ["C: lost"]
+  })
+}
+
+test "a lost feature is listed as a lost fix is, and counts as missing" with scenarios {
+  with_server(() => {
+    Cast { acme, ids, .. } = set_up_feature()
+    acme.change_upgrade(`{"installed":"1.1","target":"2.0"}`)
+    expect headlines(acme) == ["A: lost"]
+    entry = acme.entry(ids["A"])
+    expect entry.text_at("kind") == "feature"
+    expect entry.json_at("release") == "null" and entry.json_at("actions") == "[]"
+
+    targets = acme.get("/targets?nothing_missing=true")
+    expect targets.int_at("items.size") == 2
+    expect targets.text_at("items.0.release") == "1.1"
+    expect targets.text_at("items.1.release") == "2.1"
   })
 }

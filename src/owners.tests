@@ -2,8 +2,8 @@
 import server/scenarios { anonymous, checkpoint, start }
 import ./main
 import ./scenes {
-  Cast, dismiss_engineer, log_in, make_engineer, restart_with_owner, set_up_acme, sign_up,
-  with_server,
+  Cast, add_administrator, dismiss_engineer, id_of, log_in, make_engineer, restart_with_owner,
+  set_up_acme, set_up_feature, sign_up, with_server,
 }
 
 fn login_status(name: Str, password: Str) -> Int {
@@ -65,6 +65,36 @@ test "without OWNER_NAME, it starts with its data as it was" with scenarios {
     start([])
     expect owner.get(acme.path).status() == 200 and acme.get().status() == 200
     expect not since.was_logged("OWNER_")
+  })
+}
+
+test "an empty OWNER_NAME adds nobody" with scenarios {
+  with_server(() => {
+    owner = set_up_feature().owner
+    start(["OWNER_NAME=", "OWNER_PASSWORD=another-password"])
+    listed = owner.get("/engineers")
+    expect listed.int_at("engineers.size") == 1 and listed.text_at("engineers.0.id") == id_of(owner)
+  })
+}
+
+test "with no accounts and no OWNER_NAME, it serves, and says how to add an owner" with scenarios {
+  scenarios.run(main.main, () => {
+    expect anonymous().get("/healthz").status() == 200
+    since_the_start = scenarios.Checkpoint {}
+    expect since_the_start.was_logged(
+      "there are no accounts. To add an admin, set OWNER_NAME and OWNER_PASSWORD"
+    )
+  })
+}
+
+test "an earlier owner who is made a plain engineer keeps their clients" with scenarios {
+  with_server(() => {
+    Cast { owner, acme, .. } = set_up_feature()
+    add_administrator(owner, owner, acme.path)
+    restart_with_owner("heir")
+    make_engineer(log_in("heir"), owner)
+    expect owner.put("/engineers/{id_of(acme.admin)}", "").status() == 403
+    expect owner.patch(acme.path, `{"target":"2.0"}`).status() == 200
   })
 }
 

@@ -173,6 +173,18 @@ pub fn set_up_acme() -> Cast {
   cast
 }
 
+// The same, but A is a feature, the branches end at 1.1 and 2.1, and Acme uses both modules.
+pub fn set_up_feature() -> Cast {
+  cast = set_up_acme()
+  expect cast.owner.patch("/changes/{cast.ids["A"]}", `{"kind":"feature"}`).status() == 200
+  cast.acme.change_upgrade(`{"target":"2.1","modules":["payroll","stock"]}`)
+  for release in ["1.2", "2.2"] {
+    expect cast.owner.delete("/releases/{release}").status() == 204
+  }
+
+  cast
+}
+
 // This isn't the server's own type, so that a mistake in that one shows.
 data Page<T> { items: List<T>, next: Text? }
 Page<T: Json + Owned> is Json
