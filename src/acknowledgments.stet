@@ -6,7 +6,8 @@ import server/private_rows { Private }
 import server/verbs { Verbs }
 import ./access { Viewer }
 import ./entries { Entry }
-import ./forecasts { Forecast, is_unchanged, Outdated }
+import ./forecasts { Forecast, is_unchanged }
+import ./giving_way { TooMuchWork }
 import ./plans { Outline }
 import ./state { Acknowledgment, database, State }
 import ./terms { entry_of }
@@ -27,8 +28,8 @@ pub fn receipt(state: State, viewer: Viewer, change: Str, entry: Entry) -> Recei
 // Every other write waits while one compares entries. This many of the largest take about 15 ms.
 pub const max_compared_in_write = 100
 
-// Removes the others for good, so going back to an earlier target doesn't bring them back. Fails
-// if the forecast leaves too many entries to compare.
+// Removes the others for good, so going back to an earlier target doesn't bring them back. Gives
+// way if the forecast leaves too many entries to compare.
 pub fn keep_identical(
   edit state: State,
   client: Str,
@@ -61,7 +62,7 @@ pub fn keep_identical(
     }
 
     is_kept = known?.verdict(state.changes, key.1) else {
-      if compared == max_compared_in_write { fail Outdated {} }
+      if compared == max_compared_in_write { fail TooMuchWork {} }
       compared += 1
       is_unchanged(state.changes, key.1, old_plan, new_plan)
     }

@@ -7,7 +7,8 @@ import server/private_rows { Private }
 import server/verbs { Verbs }
 import ./access { Viewer }
 import ./acknowledgments
-import ./forecasts { Forecast, Outdated }
+import ./forecasts { Forecast }
+import ./giving_way
 import ./modules
 import ./names { Title }
 import ./paging { Page, Wanted }
@@ -76,31 +77,16 @@ fn change_upgrade(
       foresee(snapshot, caller, client, patch, earlier: forecast) catch _ { none }
     })
 
-    if write_upgrade(caller, request, client, patch, forecast) is some(response) { return response }
-  }
-}
+    outcome = giving_way.try_write(request, caller, (state, tx) => {
+      viewer = access.administrator_for(state, tx, client)
+      var row = viewer.client(state)
+      row.upgrade = patch.applied_to(row.upgrade)
+      require_known(state, row.upgrade)
+      save_client(edit state, viewer, row, forecast)
+      http.json_of(200, view(client, row))
+    })
 
-// Returns none, and saves nothing, if the forecast is too far out of date.
-fn write_upgrade(
-  caller: SignedIn<Text>,
-  request: Request,
-  client: Str,
-  patch: Patch<Upgrade>,
-  forecast: Forecast?,
-) -> Response? {
-  database.write(request, caller, (state, tx) => {
-    viewer = access.administrator_for(state, tx, client)
-    var row = viewer.client(state)
-    row.upgrade = patch.applied_to(row.upgrade)
-    require_known(state, row.upgrade)
-    save_client(edit state, viewer, row, forecast) catch Outdated(_) {
-      tx.rollback()  // This lets the request make another write.
-      fail error.conflict(code: "outdated")
-    }
-
-    http.json_of(200, view(client, row))
-  }) catch error.Error { code: "outdated", .. } {
-    none
+    if outcome is some(response) { return response }
   }
 }
 

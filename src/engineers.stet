@@ -8,6 +8,7 @@ import server/members
 import server/verbs { Verbs }
 import ./access
 import ./accounts { Person }
+import ./giving_way { TooMuchWork }
 import ./state { Administrators, database, engineer_role, owner_role }
 
 pub fn add_routes(edit router: http.Router<Text>) {
@@ -67,36 +68,31 @@ fn appoint(caller: Staff<Text>, request: Request, id: Str) -> Response {
   })
 }
 
-// Nothing limits an engineer's places, but a write has limits on its time, memory and size. So any
-// more than this are ended first, in writes of their own.
+// Nothing limits an engineer's places, so any more than this are ended first, in writes of their
+// own.
 const max_ended_in_write = 10_000
 
 // An engineer can appoint themselves to any client, so their places there end along with the role.
 fn dismiss(caller: Staff<Text>, request: Request, id: Str) -> Response {
   access.require_owner(caller)
   loop {
-    if write_dismissal(caller, request, id) is some(response) { return response }
+    outcome = giving_way.try_write(request, caller, (state, tx) => {
+      if error.found(tx.members.get(id)).role < engineer_role { return http.empty(204) }
+
+      // This comes first, so that a dismissal which it refuses ends no places.
+      members.set_role(edit tx, id, 0, members.as_staff(caller), database)
+      places = state.administrators.count_by(it => it.member, id)
+      if places > max_ended_in_write { fail TooMuchWork {} }
+
+      end_places(edit state.administrators, id)
+      tx.withhold_stored_responses(id)
+      http.empty(204)
+    })
+
+    if outcome is some(response) { return response }
     database.change(caller, (state, _) => {
       _ = state.administrators.remove_range_by(it => it.member, :exactly(id), max_ended_in_write)
     })
-  }
-}
-
-// Returns none, and saves nothing, if the dismissal is allowed but has too many places to end.
-fn write_dismissal(caller: Staff<Text>, request: Request, id: Str) -> Response? {
-  database.write(request, caller, (state, tx) => {
-    if error.found(tx.members.get(id)).role < engineer_role { return http.empty(204) }
-    members.set_role(edit tx, id, 0, members.as_staff(caller), database)
-    if state.administrators.count_by(it => it.member, id) > max_ended_in_write {
-      tx.rollback()  // This lets the request make another write.
-      fail error.conflict(code: "too_many_places")
-    }
-
-    end_places(edit state.administrators, id)
-    tx.withhold_stored_responses(id)
-    http.empty(204)
-  }) catch error.Error { code: "too_many_places", .. } {
-    none
   }
 }
 

@@ -22,8 +22,6 @@ pub type Forecast {
     verdict == is_unchanged(@snapshot.changes, id, @before.plan(), @after.plan())
   }
 
-pub data Outdated {}
-
 // A forecast is of another move if someone has changed the upgrade since it was made.
 pub fn of_move(forecast: Forecast?, before: Outline, after: Outline) -> read Forecast? {
   if forecast is some(known) and known.before == before and known.after == after {

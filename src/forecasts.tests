@@ -1,5 +1,6 @@
 import server/private_rows { Private }
 import ./acknowledgments { max_compared_in_write }
+import ./giving_way { TooMuchWork }
 import ./history { Record }
 import ./names { Name }
 import ./plans
@@ -70,7 +71,7 @@ test "a write gives way if too much was acknowledged since the forecast, until t
     acknowledge(edit state, "{number}")
   }
 
-  expect kept(copy state) fails Outdated {}
+  expect kept(copy state) fails TooMuchWork {}
 
   (before, after) = (aiming_at("1.2"), aiming_at("1.1"))
   earlier = Forecast(Frozen.of(example()), "acme", before, aiming_at(each("1.0", "1.1")))
