@@ -2,8 +2,6 @@
 // the notes with the code that saves an upgrade, and states no rule of its own. Nothing calls it.
 import server/http { SignedIn }
 import ./access { may_view }
-import ./clients
-import ./forecasts { Forecast }
 import ./names { Name }
 import ./notes { EntryView, is_right, is_wanted, Wanted }
 import ./previews { Preview }
@@ -12,6 +10,7 @@ import ./terms {
   acknowledgment_of, entry_at, entry_of, is_acknowledged, is_identical, upgrade_of, is_known_target,
   plan_at, plan_of, stays_acknowledged,
 }
+import ./upgrades { Forecast }
 
 // Returns none where the route gives 404.
 fn entry(state: State, caller: SignedIn<Text>, client: Str, target: Text?, id: Str) -> EntryView? {
@@ -53,7 +52,7 @@ pub fn choosing_gives_the_preview(
   viewer = access.viewer_for(state, caller, client)
   var chosen = viewer.client(state)
   chosen.upgrade.target = target
-  clients.save_client(edit state, viewer, chosen, forecast)
+  upgrades.save_client(edit state, viewer, chosen, forecast)
 
   prove identical(plan_of(state, client), plan_at(old state, client, target))
   prove entry_at(state, client, none, id) == entry_at(old state, client, target, id)

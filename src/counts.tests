@@ -3,12 +3,12 @@
 import server/private_rows { Private }
 import server/saved_state
 import ./access { Viewer }
-import ./clients
 import ./names { Name }
 import ./plans
 import ./state { Acknowledgment, Administrator, Client, State, Upgrade }
 import ./trails { Sketch }
 import ./trees { Shape, with_releases }
+import ./upgrades
 
 // `elsewhere` saves the version of another target's entry, as an engineer's edit can leave behind.
 type Seen = not_at_all | as_it_is | elsewhere(target: u8)
@@ -42,7 +42,7 @@ fn count_by_choosing(take state: State, viewer: Viewer, target: Name) -> Counts 
   before = acknowledged_changes(state, viewer)
   var client = viewer.client(state)
   client.upgrade.target = target
-  clients.save_client(edit state, viewer, client, forecast: none)
+  upgrades.save_client(edit state, viewer, client, forecast: none)
 
   (after, plan) = (acknowledged_changes(state, viewer), viewer.notebook(state).plan)
   var counts = Counts { dropped: before.count(id => not after.has(id)) }

@@ -26,6 +26,7 @@ import ./questions
 import ./releases
 import ./state { database, engineer_role }
 import ./targets
+import ./upgrades
 
 // A client's rows can only be read through these functions, which say whom they let in.
 claim never uses private_rows.read_as except [
@@ -42,6 +43,7 @@ fn add_routes(edit router: http.Router<Text>) {
   releases.add_routes(edit router)
   changes.add_routes(edit router)
   clients.add_routes(edit router)
+  upgrades.add_routes(edit router)
   administrators.add_routes(edit router)
   notes.add_routes(edit router)
   targets.add_routes(edit router)
