@@ -2,7 +2,7 @@ import tasks
 import server/scenarios { TestClient }
 import ./scenes {
   Account, Cast, add_administrator, dismiss_engineer, id_of, log_in, make_engineer, register_client,
-  restart_with_owner, set_up_acme, set_up_catalog, sign_up, with_server,
+  set_up_acme, set_up_catalog, sign_up, with_server,
 }
 
 test "the owner appoints and dismisses engineers, and nobody else does" with scenarios {
@@ -19,31 +19,6 @@ test "the owner appoints and dismisses engineers, and nobody else does" with sce
 
     dismiss_engineer(owner, eve)
     expect eve.post("/modules", `{"name":"ledger","title":"Ledger"}`).status() == 403
-  })
-}
-
-test "an owner whose account was lost is dismissed by the one who replaces them" with scenarios {
-  with_server(() => {
-    thief = log_in("owner")
-    restart_with_owner("heir")
-    dismiss_engineer(log_in("heir"), thief)
-    expect thief.get("/questions").status() == 403
-  })
-}
-
-const owners: [Str] = ["owner", "heir", "second_heir"]
-
-test "an owner can dismiss every earlier owner, and no later one" with scenarios {
-  set_time_limit(120s)
-  (caller, subject) = (each(0..3), each(0..3))
-  with_server(() => {
-    // Going back to the first name doesn't make its owner the latest.
-    for name in ["heir", "second_heir", "owner"] { restart_with_owner(name) }
-
-    (dismisser, dismissed) = (log_in(owners[caller]), log_in(owners[subject]))
-    status = dismisser.delete("/engineers/{id_of(dismissed)}").status()
-    expect (status, dismissed.get("/questions").status())
-      == if subject < caller { (204, 403) } else { (403, 200) }
   })
 }
 
@@ -109,16 +84,6 @@ test "they can be appointed again, and only an engineer's dismissal ends a place
     expect owner.delete("/engineers/nobody").status() == 404
     expect administrators_of(owner, bolt) == ["eve"]
     expect administrators_of(owner, acme.path) == ["ann"]
-  })
-}
-
-test "an earlier owner loses their clients too" with scenarios {
-  with_server(() => {
-    Cast { owner, acme, .. } = set_up_acme()
-    restart_with_owner("heir")
-    add_administrator(owner, owner, acme.path)
-    dismiss_engineer(log_in("heir"), owner)
-    expect owner.get(acme.path).status() == 404
   })
 }
 

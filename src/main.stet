@@ -21,6 +21,7 @@ import ./clients
 import ./engineers
 import ./modules
 import ./notes
+import ./owners
 import ./privacy
 import ./questions
 import ./releases
@@ -66,7 +67,7 @@ pub fn main() {
   // Check the settings first, since opening the data may upgrade it, and that can't be undone.
   http_config.validate(host)
   with saved_state.Store = database.open() {
-    engineers.settle_owner()
+    owners.settle()
     cores.each(config.core_count(port), _ => {
       http.serve(
         host,

@@ -1,4 +1,4 @@
-// What a start does with OWNER_NAME and OWNER_PASSWORD.
+// What a start does with OWNER_NAME and OWNER_PASSWORD, and then what owners may do to each other.
 import server/scenarios { anonymous, checkpoint, start }
 import ./main
 import ./scenes {
@@ -87,21 +87,10 @@ test "with no accounts and no OWNER_NAME, it serves, and says how to add an owne
   })
 }
 
-test "an earlier owner who is made a plain engineer keeps their clients" with scenarios {
-  with_server(() => {
-    Cast { owner, acme, .. } = set_up_feature()
-    add_administrator(owner, owner, acme.path)
-    restart_with_owner("heir")
-    make_engineer(log_in("heir"), owner)
-    expect owner.put("/engineers/{id_of(acme.admin)}", "").status() == 403
-    expect owner.patch(acme.path, `{"target":"2.0"}`).status() == 200
-  })
-}
-
 // Each kind of account that OWNER_NAME could name, and what it is to the service.
-type Standing = owner | other | unused | unusable
+type Holder = owner | other | unused | unusable
 
-const names: [(Str, Standing)] = [
+const names: [(Str, Holder)] = [
   ("owner", :owner),
   ("heir", :owner),
   ("HEIR", :owner),
@@ -133,12 +122,12 @@ fn add_every_kind_of_account() {
 
 test "it starts just when OWNER_NAME is an owner, or can be added as one" with scenarios {
   set_time_limit(5m)
-  (name, standing) = names[each(0..names.size)]
+  (name, holder) = names[each(0..names.size)]
   password = each("another-password", "x", "")
   with_server(() => {
     add_every_kind_of_account()
-    is_added = standing is :unused and password == "another-password"
-    if standing is not :owner and not is_added {
+    is_added = holder is :unused and password == "another-password"
+    if holder is not :owner and not is_added {
       return expect_refused_start("'OWNER_NAME={name}' OWNER_PASSWORD={password}", "OWNER_NAME: ")
     }
 
@@ -161,5 +150,51 @@ test "whatever fails as a new owner is added, they're one once the service has s
     first = log_in("owner")
     simulate(() => restart_with_owner("heir"))
     dismiss_engineer(log_in("heir"), first)
+  })
+}
+
+test "an owner whose account was lost is dismissed by the one who replaces them" with scenarios {
+  with_server(() => {
+    thief = log_in("owner")
+    restart_with_owner("heir")
+    dismiss_engineer(log_in("heir"), thief)
+    expect thief.get("/questions").status() == 403
+  })
+}
+
+const oldest_first: [Str] = ["owner", "heir", "second_heir"]
+
+test "an owner can dismiss every earlier owner, and no later one" with scenarios {
+  set_time_limit(120s)
+  (caller, subject) = (each(0..3), each(0..3))
+  with_server(() => {
+    // Going back to the first name doesn't make its owner the latest.
+    for name in ["heir", "second_heir", "owner"] { restart_with_owner(name) }
+
+    (dismisser, dismissed) = (log_in(oldest_first[caller]), log_in(oldest_first[subject]))
+    status = dismisser.delete("/engineers/{id_of(dismissed)}").status()
+    expect (status, dismissed.get("/questions").status())
+      == if subject < caller { (204, 403) } else { (403, 200) }
+  })
+}
+
+test "an earlier owner loses their clients too" with scenarios {
+  with_server(() => {
+    Cast { owner, acme, .. } = set_up_acme()
+    restart_with_owner("heir")
+    add_administrator(owner, owner, acme.path)
+    dismiss_engineer(log_in("heir"), owner)
+    expect owner.get(acme.path).status() == 404
+  })
+}
+
+test "an earlier owner who is made a plain engineer keeps their clients" with scenarios {
+  with_server(() => {
+    Cast { owner, acme, .. } = set_up_feature()
+    add_administrator(owner, owner, acme.path)
+    restart_with_owner("heir")
+    make_engineer(log_in("heir"), owner)
+    expect owner.put("/engineers/{id_of(acme.admin)}", "").status() == 403
+    expect owner.patch(acme.path, `{"target":"2.0"}`).status() == 200
   })
 }
