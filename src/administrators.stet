@@ -15,13 +15,13 @@ pub fn add_routes(edit router: http.Router<Text>) {
 
 const max_administrators = 1_000
 
-data Administrators is Json { administrators: List<Person> }
+data AdministratorList is Json { administrators: List<Person> }
 
-fn list(caller: SignedIn<Text>, client: Str) -> Administrators {
+fn list(caller: SignedIn<Text>, client: Str) -> AdministratorList {
   state = database.state()
   viewer = access.viewer_for(state, caller, client)
   keys = state.administrators.all().under(viewer.client_id()).keys()
-  Administrators { administrators: keys.map(((_, id)) => accounts.person(id)) }
+  AdministratorList { administrators: keys.map(((_, id)) => accounts.person(id)) }
 }
 
 fn appoint(engineer: Staff<Text>, request: Request, client: Str, id: Str) -> Response {

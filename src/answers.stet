@@ -48,7 +48,7 @@ fn list(engineer: Staff<Text>, request: Request, query: Later<Wanted>) -> Page<Q
     Page.of(state.questions.all().page(wanted.from, wanted.limit, (id, stored) => {
       question = access.whole_question(engineer, stored)
       if wanted.unanswered and question.answer is not none { return none }
-      if not questions.is_wanted(question.upgrade, wanted.upgrade_to) { return none }
+      if not questions.matches_target(question.upgrade, wanted.upgrade_to) { return none }
       view(id, stored.owner, question)
     }))
   })

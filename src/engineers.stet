@@ -16,11 +16,11 @@ pub fn add_routes(edit router: http.Router<Text>) {
   router.write("DELETE /engineers/:id", dismiss)
 }
 
-data Engineers is Json { engineers: List<Person> }
+data EngineerList is Json { engineers: List<Person> }
 
-fn list(_: Staff<Text>) -> Engineers {
+fn list(_: Staff<Text>) -> EngineerList {
   staff = database.members().list().items.filter(member => member.role >= engineer_role)
-  Engineers { engineers: staff.map(member => Person { id: member.id, name: member.name }) }
+  EngineerList { engineers: staff.map(member => Person { id: member.id, name: member.name }) }
 }
 
 fn appoint(caller: Staff<Text>, request: Request, id: Str) -> Response {

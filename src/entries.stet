@@ -3,8 +3,7 @@ import codec
 import json { Json }
 import sha256
 import ./history {
-  Impact, Journey, Lineage, Record, Status, has_change, is_arrival, is_cause, is_no_later,
-  leaves_action,
+  Journey, Lineage, Record, Status, has_change, is_arrival, is_cause, is_no_later, leaves_action,
 }
 import ./posts { Change, Kind, Post }
 
@@ -69,11 +68,6 @@ pub fn Plan.covers(self, post: Post) -> Bool {
 }
 
 // Returns none unless the client faces this change.
-pub fn Plan.impact(self, change: Change) -> Impact? {
-  if not @covers(change.post) { return none }
-  @journey.impact(change.history)
-}
-
 pub fn Plan.entry(self, change: Change) -> Entry? {
   spec had = has_change(@journey.installed, change.history)
   spec will_have = has_change(@journey.target, change.history)
@@ -138,7 +132,8 @@ pub fn Plan.entry(self, change: Change) -> Entry? {
       and is_cause(@journey.target, change.history, entry.status, entry.release)
   }
 
-  impact = try @impact(change)
+  if not @covers(change.post) { return none }
+  impact = try @journey.impact(change.history)
   Post { kind, title, body, modules, action } = change.post
   var actions = impact.leftovers.map(record => {
     Action { release: record.release, text: record.action else panic("a leftover has an action") }

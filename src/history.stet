@@ -27,10 +27,11 @@ pub data Impact { status: Status, release: Name?, leftovers: List<Record>, arriv
 
 // A release has a change if it was shipped or copied there or earlier, and not reversed since.
 pub spec fn has_change(line: Lineage, history: [Record]) -> Bool {
-  any record in history { is_standing(line, history, record) }
+  any record in history { is_in_effect(line, history, record) }
 }
 
-pub spec fn is_standing(line: Lineage, history: [Record], record: Record) -> Bool {
+// Whether the record brought the change to this lineage, and no later one has reversed it.
+spec fn is_in_effect(line: Lineage, history: [Record], record: Record) -> Bool {
   record.event is not :reversed and line.depths.has(record.release) and every other in history {
     if other.event is :reversed and line.depths.has(other.release) {
       line.depths[other.release] < line.depths[record.release]
@@ -52,8 +53,8 @@ pub spec fn is_no_later(line: Lineage, first: Str, second: Str) -> Bool {
 
 // Whether the release has had the change ever since this record, and didn't just before it.
 pub spec fn is_arrival(line: Lineage, history: [Record], record: Record) -> Bool {
-  is_standing(line, history, record) and every other in history {
-    if is_standing(line, history, other) { is_no_later(line, record.release, other.release) }
+  is_in_effect(line, history, record) and every other in history {
+    if is_in_effect(line, history, other) { is_no_later(line, record.release, other.release) }
   }
 }
 

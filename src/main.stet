@@ -16,18 +16,20 @@ import ./acknowledgments
 import ./administrators
 import ./answers
 import ./changes
-import ./choices
 import ./clients
 import ./engineers
 import ./modules
 import ./notes
 import ./owners
-import ./privacy
 import ./questions
 import ./releases
 import ./state { database, engineer_role }
 import ./targets
 import ./upgrades
+
+// Nothing calls these two. They're imported so that their claims are proved.
+import ./preview_proof
+import ./privacy
 
 // A client's rows can only be read through these functions, which say whom they let in.
 claim never uses private_rows.read_as except [

@@ -96,7 +96,7 @@ pub spec fn is_right(
     }
 }
 
-pub spec fn is_wanted(
+pub spec fn belongs_on_page(
   state: State,
   client: Str,
   target: Text?,
@@ -119,7 +119,7 @@ pub fn listed(preview: Preview, wanted: Wanted, id: Str, change: Change) -> Entr
   }
 
   claim if is_stored {
-    (result is not none) == is_wanted(preview.saved.state, client, preview.target, id, wanted)
+    (result is not none) == belongs_on_page(preview.saved.state, client, preview.target, id, wanted)
   }
 
   entry = try preview.entry(change)

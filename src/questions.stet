@@ -72,10 +72,10 @@ pub fn listed(
   claim result == if upgrade_to is none or is_match { unfiltered } else { none }
 
   shared = try notebook.read_question(id, stored)
-  if is_wanted(shared.upgrade, upgrade_to) { shared } else { none }
+  if matches_target(shared.upgrade, upgrade_to) { shared } else { none }
 }
 
-pub fn is_wanted(upgrade: AskedUpgrade?, upgrade_to: Text?) -> Bool {
+pub fn matches_target(upgrade: AskedUpgrade?, upgrade_to: Text?) -> Bool {
   release = upgrade_to else return true
   upgrade is some(asked) and asked.target == release
 }

@@ -1,7 +1,7 @@
 // Follows one change down the tree of releases a record at a time, to find what it means for every
 // target at once. Plan.entry says the same for one target, and has the words.
 import ./entries { concerns, Plan }
-import ./history { Journey, Record, Status, has_change, is_arrival, leaves_action }
+import ./history { Journey, Record, Status, has_change, leaves_action }
 import ./names { Name }
 import ./posts { Change }
 

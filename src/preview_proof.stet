@@ -3,7 +3,7 @@
 import server/http { SignedIn }
 import ./access { may_view }
 import ./names { Name }
-import ./notes { EntryView, is_right, is_wanted, Wanted }
+import ./notes { EntryView, is_right, belongs_on_page, Wanted }
 import ./previews { Preview }
 import ./state { State }
 import ./terms {
@@ -28,7 +28,7 @@ fn row(state: State, caller: SignedIn<Text>, client: Str, wanted: Wanted, id: St
   claim if succeeds and result is some(item) { is_right(state, client, wanted.target, id, item) }
   claim if succeeds {
     is_known_target(state, wanted.target)
-      and (result is not none) == is_wanted(state, client, wanted.target, id, wanted)
+      and (result is not none) == belongs_on_page(state, client, wanted.target, id, wanted)
   }
 
   preview = Preview(state, access.viewer_for(state, caller, client), wanted.target)
