@@ -1,13 +1,13 @@
 // Who may do what. A route that takes `Staff` is for engineers, and every other test of the caller
 // is here. Engineers may look at any client, but only a client's administrators act for it.
 import error
-import json { Json }
 import server/http { SignedIn, Staff }
 import server/private_rows { Private, Reader }
 import server/saved_state { Tx }
 import ./entries { Entry, Plan }
 import ./plans
-import ./state { Acknowledgment, AskedUpgrade, Client, engineer_role, owner_role, Question, State }
+import ./shared_questions { is_shared_from, share, SharedQuestion }
+import ./state { Acknowledgment, Client, engineer_role, owner_role, Question, State }
 import ./terms { entry_of, plan_of, row_of }
 
 pub fn require_owner(caller: Staff<Text>) {
@@ -82,26 +82,6 @@ fn Viewer.open<T: Copy + Owned>(self, stored: Private<T>) -> T {
   stored.read(@reader) else panic("a row is kept under another client's key")
 }
 
-// A question as clients see it. It has nothing that says who asked.
-pub data SharedQuestion {
-  id: Text,
-  change: Text,
-  text: Text,
-  at: Moment,
-  answer: Text?,
-  upgrade: AskedUpgrade?,
-  is_ours: Bool,
-}
-
-pub SharedQuestion is Json { writes_null = true }
-
-// Only the client who asked is shown the upgrade, since its releases are private (rule 6).
-pub fn share(id: Str, question: Question, is_ours: Bool) -> SharedQuestion {
-  Question { change, text, at, answer, upgrade: asked, by: _ } = question
-  upgrade = if is_ours { asked } else { none }
-  SharedQuestion { id, change, text, at, answer, upgrade, is_ours }
-}
-
 pub fn Viewer.has_asked(self, stored: Private<Question>) -> Bool { stored.owner == @reader.owner }
 
 // This is the one way for a client to see another's row.
@@ -111,16 +91,7 @@ pub fn Notebook.read_question(self, id: Str, stored: Private<Question>) -> Share
   claim row_of(stored) is some(asked)
     and (result is not none) == (is_own or entry_of(@state, client, asked.change) is not none)
   claim if result is some(shared) {
-    row_of(stored) is some(Question { change, text, at, answer, upgrade, by: _ })
-      and shared == SharedQuestion {
-        id,
-        change,
-        text,
-        at,
-        answer,
-        upgrade: if is_own { upgrade } else { none },
-        is_ours: is_own,
-      }
+    row_of(stored) is some(asked) and is_shared_from(shared, id, asked, is_own)
   }
 
   question = stored.read(private_rows.read_as(stored.owner)) else panic("its owner can read a row")

@@ -4,13 +4,14 @@
 import error
 import server/http { SignedIn }
 import server/private_rows { Private }
-import ./access { Notebook, SharedQuestion }
+import ./access { Notebook }
 import ./clients { ClientView }
 import ./counts
 import ./notes { EntryView, Wanted }
 import ./posts { Change }
 import ./previews { Preview }
 import ./questions
+import ./shared_questions { SharedQuestion }
 import ./state { Acknowledgment, Client, engineer_role, Question, State }
 import ./terms { row_of }
 

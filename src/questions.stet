@@ -4,10 +4,11 @@ import json { Json }
 import server/http { Created, Later, Reply, Request, Response, SignedIn }
 import server/private_rows { Private }
 import server/verbs { Verbs }
-import ./access { Notebook, SharedQuestion }
+import ./access { Notebook }
 import ./names { Message }
 import ./paging { Page, PageSize }
 import ./queries
+import ./shared_questions { SharedQuestion }
 import ./state { AskedUpgrade, database, Question, Upgrade }
 import ./terms { row_of }
 
@@ -98,7 +99,7 @@ fn ask(
     id = tx.new_id()
     question = Question { change, text: new.text, by: tx.user_id, at: tx.now, upgrade }
     state.questions.insert(id, Private(client, question))
-    Created(access.share(id, question, is_ours: true)).respond()
+    Created(shared_questions.share(id, question, is_ours: true)).respond()
   })
 }
 
