@@ -64,14 +64,14 @@ pub fn Viewer.notebook(self, state: State) -> Notebook {
 }
 
 // Fails with 404 unless the change is in the client's notes.
-pub fn Viewer.entry(self, state: State, change: Str) -> Entry {
+pub fn Notebook.entry(self, change: Str) -> Entry {
   claim if succeeds {
-    entry_of(state, @client_id(), change) == result
+    entry_of(@state, @viewer.client_id(), change) == result
   } else {
-    entry_of(state, @client_id(), change) is none
+    entry_of(@state, @viewer.client_id(), change) is none
   }
 
-  error.found(@notebook(state).plan.entry(error.found(state.changes.get(change))))
+  error.found(@plan.entry(error.found(@state.changes.get(change))))
 }
 
 pub fn Viewer.acknowledgment(self, state: State, change: Str) -> Acknowledgment? {

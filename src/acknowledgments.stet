@@ -50,7 +50,7 @@ fn entry_to_acknowledge(state: State, viewer: Viewer, change: Str, seen: Seen) -
     == (current is some(shown) and shown.version() == seen.version and shown.actions.size > 0)
   claim if succeeds { current == result }
 
-  entry = viewer.entry(state, change)
+  entry = viewer.notebook(state).entry(change)
   if seen.version != entry.version() {
     fail error.conflict("the entry has changed, so read it again", code: "changed")
   }

@@ -33,7 +33,7 @@ fn add_change(edit state: State, id: Str, sketch: Sketch, seen: Seen, upgrade: U
 
 fn acknowledged_changes(state: State, viewer: Viewer) -> List<Text> {
   state.changes.all().keys().filter(id => {
-    entry = viewer.entry(state, id) catch _ { return false }
+    entry = viewer.notebook(state).entry(id) catch _ { return false }
     acknowledgments.receipt(state, viewer, id, entry) is not none
   })
 }

@@ -3,6 +3,7 @@ import error
 import json { Json }
 import server/http { Created, Later, Reply, Request, Response, SignedIn }
 import server/private_rows { Private }
+import server/store
 import server/verbs { Verbs }
 import ./access { Notebook }
 import ./names { Message }
@@ -31,11 +32,7 @@ fn list(
   wanted = queries.read(request, query)
   database.read(request, state => {
     viewer = access.viewer_for(state, caller, client)
-    notebook = viewer.notebook(state)
-    rows = state.questions.all().reversed()
-    Page.of(rows.page(wanted.from, wanted.limit, (id, stored) => {
-      listed(notebook, wanted.upgrade_to, id, stored)
-    }))
+    newest_first(viewer.notebook(state), state.questions.all(), wanted)
   })
 }
 
@@ -49,13 +46,20 @@ fn list_for_entry(
   wanted = queries.read(request, query)
   database.read(request, state => {
     viewer = access.viewer_for(state, caller, client)
-    _ = viewer.entry(state, change)
     notebook = viewer.notebook(state)
-    rows = state.questions.all_with_key(it => it.change, change).reversed()
-    Page.of(rows.page(wanted.from, wanted.limit, (id, stored) => {
-      listed(notebook, wanted.upgrade_to, id, stored)
-    }))
+    _ = notebook.entry(change)
+    newest_first(notebook, state.questions.all_with_key(it => it.change, change), wanted)
   })
+}
+
+fn newest_first<Order: store.Order<Text, Private<Question>, store.InMemory>>(
+  notebook: Notebook,
+  take rows: store.Iter<Text, Private<Question>, store.InMemory, Order>,
+  wanted: Wanted,
+) -> Page<SharedQuestion> {
+  Page.of(rows.reversed().page(wanted.from, wanted.limit, (id, stored) => {
+    listed(notebook, wanted.upgrade_to, id, stored)
+  }))
 }
 
 // Returns none to leave the question off the page. The filter goes by what this client is shown, or
@@ -92,7 +96,7 @@ fn ask(
 ) -> Response {
   database.write(request, caller, (state, tx) => {
     viewer = access.administrator_for(state, tx, client)
-    _ = viewer.entry(state, change)
+    _ = viewer.notebook(state).entry(change)
     Upgrade { installed, target, .. } = viewer.client(state).upgrade
     upgrade = AskedUpgrade { installed, target }
 
