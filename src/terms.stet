@@ -1,5 +1,6 @@
 // The terms in which claims speak of a client's own notes. They go straight to the stored rows, and
-// may read any client's, since a spec function never runs.
+// may read any client's, since a spec function never runs. A `target` is one that's previewed, and
+// none stands for the saved one.
 import server/private_rows { Private }
 import ./entries { Entry, Plan }
 import ./names { Name }
@@ -14,9 +15,19 @@ pub spec fn upgrade_of(state: State, client: Str) -> Upgrade? {
   row_of(try state.clients.contents().get(client))?.upgrade
 }
 
-// This and `entry_of` are none where the code would panic, so that `State.rules` can use them.
-pub spec fn plan_of(state: State, client: Str) -> Plan? {
-  upgrade = try upgrade_of(state, client)
+pub spec fn is_known_target(state: State, target: Text?) -> Bool {
+  if target is some(text) { Name.of(text) is some(name) and state.releases.has(name) }
+}
+
+// This and `entry_at` are none where the code would panic, so that `State.rules` can use them.
+pub spec fn plan_at(state: State, client: Str, target: Text?) -> Plan? {
+  saved = try upgrade_of(state, client)
+  upgrade = if target is some(text) {
+    Upgrade { ..saved, target: try Name.of(text) }
+  } else {
+    saved
+  }
+
   if plans.plan_for(state.releases, upgrade) returns _ {
     plans.plan_for(state.releases, upgrade)
   } else {
@@ -25,9 +36,15 @@ pub spec fn plan_of(state: State, client: Str) -> Plan? {
 }
 
 // What this client's notes should say of this change.
-pub spec fn entry_of(state: State, client: Str, change: Str) -> Entry? {
-  (plan, row) = (try plan_of(state, client), try state.changes.contents().get(change))
+pub spec fn entry_at(state: State, client: Str, target: Text?, change: Str) -> Entry? {
+  (plan, row) = (try plan_at(state, client, target), try state.changes.contents().get(change))
   if plan.entry(row) returns _ { plan.entry(row) } else { none }
+}
+
+pub spec fn plan_of(state: State, client: Str) -> Plan? { plan_at(state, client, none) }
+
+pub spec fn entry_of(state: State, client: Str, change: Str) -> Entry? {
+  entry_at(state, client, none, change)
 }
 
 pub spec fn acknowledgment_of(state: State, client: Str, change: Str) -> Acknowledgment? {
@@ -43,26 +60,6 @@ pub spec fn is_acknowledged(state: State, client: Str, change: Str) -> Bool {
 // Whether the client has an entry for this change in both states, and they're identical.
 pub spec fn is_identical(before: State, after: State, client: Str, change: Str) -> Bool {
   entry_of(before, client, change) is some(entry) and entry_of(after, client, change) == entry
-}
-
-// The terms below are for a preview, where a `target` of none stands for the saved one.
-pub spec fn is_known_target(state: State, target: Text?) -> Bool {
-  if target is some(text) { Name.of(text) is some(name) and state.releases.has(name) }
-}
-
-pub spec fn plan_at(state: State, client: Str, target: Text?) -> Plan? {
-  text = target else return plan_of(state, client)
-  upgrade = Upgrade { ..try upgrade_of(state, client), target: try Name.of(text) }
-  if plans.plan_for(state.releases, upgrade) returns _ {
-    plans.plan_for(state.releases, upgrade)
-  } else {
-    none
-  }
-}
-
-pub spec fn entry_at(state: State, client: Str, target: Text?, change: Str) -> Entry? {
-  (plan, row) = (try plan_at(state, client, target), try state.changes.contents().get(change))
-  if plan.entry(row) returns _ { plan.entry(row) } else { none }
 }
 
 // Whether the entry is acknowledged now, and would be identical with this target.
