@@ -139,9 +139,7 @@ pub State is saved_state.Stored {
       proved require every key: (Text, Text) { follows_upgrade(before, after, key) }
       proved require every key: (Text, Text) { is_given_knowingly(before, after, tx, key) }
       proved require every client: Text { names_known_releases(before, after, client) }
-      proved require every id: Text { is_asked_fairly(before, after, id) }
-      proved require every id: Text { has_true_authors(before, after, tx, id) }
-      proved require every id: Text { names_its_upgrade(before, after, id) }
+      proved require every id: Text { is_asked_or_answered(before, after, tx, id) }
     }
   }
 }

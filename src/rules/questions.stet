@@ -29,39 +29,27 @@ fn question_rules(before: State, after: State, edit tx: Tx) {
   )
 }
 
-// The rules below never run. `State.rules` has them proved of every route.
-
-// A question is about a change that its client faces, and afterward only its answer changes. So it
-// can't be steered to clients who face another change, or be passed off as another client's.
-spec fn is_asked_fairly(before: State, after: State, id: Text) -> Bool {
+// This never runs. `State.rules` has it proved of every route.
+spec fn is_asked_or_answered(before: State, after: State, tx: Tx, id: Text) -> Bool {
   stored = after.questions.contents().get(id) else return true
   now = row_of(stored) else return false
-  match before.questions.contents().get(id) {
-    none => entry_of(before, stored.owner, now.change) is not none
-    some(earlier) => earlier.owner == stored.owner
-      and row_of(earlier) is some(was)
-      and now == Question { ..was, answer: now.answer }
-  }
+  earlier =
+    before.questions.contents().get(id) else return is_asked_fairly(before, tx, stored.owner, now)
+  earlier.owner == stored.owner and row_of(earlier) is some(was) and is_only_answered(tx, was, now)
 }
 
-// A new question names the person who asked it, and only an engineer writes an answer.
-spec fn has_true_authors(before: State, after: State, tx: Tx, id: Text) -> Bool {
-  stored = after.questions.contents().get(id) else return true
-  now = row_of(stored) else return false
-  match before.questions.contents().get(id) {
-    none => now.by == tx.user_id and now.answer is none
-    some(earlier) => tx.role >= engineer_role or row_of(earlier) == now
-  }
+// A new question is about a change that its client faces, and has no answer. It names the person
+// who asked it, and the releases that the client has saved.
+spec fn is_asked_fairly(state: State, tx: Tx, client: Text, question: Question) -> Bool {
+  entry_of(state, client, question.change) is not none
+    and question.answer is none
+    and question.by == tx.user_id
+    and upgrade_of(state, client) is some(Upgrade { installed, target, .. })
+    and question.upgrade == AskedUpgrade { installed, target }
 }
 
-// A new question names the releases that its client has saved. No later write changes those, or
-// gives any to a question that has none.
-spec fn names_its_upgrade(before: State, after: State, id: Text) -> Bool {
-  stored = after.questions.contents().get(id) else return true
-  now = row_of(stored) else return false
-  match before.questions.contents().get(id) {
-    none => upgrade_of(before, stored.owner) is some(Upgrade { installed, target, .. })
-      and now.upgrade == AskedUpgrade { installed, target }
-    some(earlier) => row_of(earlier) is some(was) and now.upgrade == was.upgrade
-  }
+// Afterward only its answer changes, and only an engineer writes that. So it can't be steered to
+// clients who face another change, or be given another upgrade.
+spec fn is_only_answered(tx: Tx, was: Question, now: Question) -> Bool {
+  now == Question { ..was, answer: now.answer } and (now == was or tx.role >= engineer_role)
 }
