@@ -77,5 +77,4 @@ People:
 Limits:
 - Names of releases, branches and modules are up to 64 of `a-z 0-9 . - _`. A title or a client's name
   may have 200 bytes, a post's body 10,000, an action 2,000, and a question or an answer 4,000.
-- The service holds 1,000 modules, 10,000 releases and 50,000 changes, and answers 507 past those. A
-  change may have 100 records, and a client 1,000 administrators and 10,000 questions (409).
+- A change may have 100 records, and a client 1,000 administrators and 10,000 questions (409).

@@ -1,5 +1,6 @@
 #!/usr/bin/env python3
 """Runs README.md's examples as they're shown, but for the port."""
+import json
 import os
 import random
 import re
@@ -11,11 +12,26 @@ from harness import OWNER, Caller, add_client, add_release, log_in, running_serv
 README = (Path(__file__).parent.parent / "README.md").read_text()
 
 
-def example(heading):
-    section = re.search(rf"^## {heading}\n(.*?)^## ", README, re.M | re.S)
-    assert section, f"README.md has no section '{heading}'"
-    [script] = re.findall(r"^```sh\n(.*?)^```", section[1], re.M | re.S)
-    return script.replace(":8080", ":" + os.environ["PORT"])
+def blocks(language, text=README):
+    return re.findall(rf"^```{language}\n(.*?)^```", text, re.M | re.S)
+
+
+def examples(heading=None):
+    """Returns the shell examples of one section, or else of the whole page, as one script."""
+    text = README
+    if heading:
+        section = re.search(rf"^## {heading}\n(.*?)^## ", README, re.M | re.S)
+        assert section, f"README.md has no section '{heading}'"
+        text = section[1]
+    return "".join(blocks("sh", text)).replace(":8080", ":" + os.environ["PORT"])
+
+
+def check_shown_entry(printed):
+    """The page has it laid out on several lines, and with another id."""
+    [shown] = blocks("json")
+    [sent] = [line for line in printed.splitlines() if line.startswith('{"change":')]
+    entry = json.loads(shown) | {"change": json.loads(sent)["change"]}
+    assert json.dumps(entry, separators=(",", ":")) == sent, sent
 
 
 def run_shell(script, **variables):
@@ -25,7 +41,7 @@ def run_shell(script, **variables):
 def printed_actions(owner, installed, target):
     """Adds a client with this upgrade, and returns what the example prints for it."""
     client = add_client(Caller(owner), [ann], installed, target, ["payroll"], name="Bolt")
-    printed = run_shell(example("The order of actions"), ann=ann["token"], acme=client)
+    printed = run_shell(examples("Ordering the actions"), ann=ann["token"], acme=client)
     return client, printed.splitlines()
 
 
@@ -63,9 +79,10 @@ def check_drawn_upgrade(owner, seed):
 
 with running_server():
     # This leaves Ann, releases 1.0 to 2.1, and a fix in 2.1 and 1.1.
-    printed = run_shell(example("Running it") + example("The order of actions"))
+    printed = run_shell(examples() + examples("Ordering the actions"))
     assert '"error"' not in printed, printed
     assert printed.endswith("\n2.1: Recalculate open pay runs\n"), printed
+    check_shown_entry(printed)
 
     owner, ann = log_in(**OWNER), log_in("ann", "her own password")
     engineer = Caller(owner)
